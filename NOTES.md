@@ -1,0 +1,12 @@
+# Notes
+
+## Open questions
+- **Which weights "would overflow"?** We refuse only those whose total doesn't fit in an Int, so a total of 2^63 - 1 is accepted however many items there are. The total times the number of items needn't fit.
+
+## Rules that must always hold
+1. If I run through every pair of numbers that a table takes, each item comes up exactly in proportion to its weight.
+2. An item of weight zero is never drawn.
+3. A table never changes, and the same table and numbers always give me the same item.
+4. My weights are refused if one is negative, or if their total is zero or overflows, and for no other reason.
+5. No weights, and no numbers within the table's ranges, crash my program.
+6. Building takes time in proportion to the number of items, and a draw takes constant time, whatever the weights are.
