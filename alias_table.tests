@@ -1,0 +1,92 @@
+// A table whose items are their own indexes.
+fn numbered(weights: [Int]) -> AliasTable<Int> {
+  AliasTable.new(List.filled_by(weights.size, index => (Int(index), weights[index])))
+}
+
+// How often each item comes up over every pair of numbers that the table takes.
+fn tally(table: AliasTable<Int>) -> List<Int> {
+  var counts = List.filled(table.size(), 0)
+  for column in 0..table.size() {
+    for height in 0..table.total {
+      item = table.item_at(column, height)
+      expect item == table.index_at(column, height)
+      counts[item] += 1
+    }
+  }
+
+  counts
+}
+
+test "a table keeps its items and weights in order, and states its ranges" {
+  loot = AliasTable<Text>.new([("coin", 70), ("dust", 0), ("crown", 1)])
+  expect loot.items == ["coin", "dust", "crown"] and loot.weights == [70, 0, 1]
+  expect loot.size() == 3 and loot.total == 71
+}
+
+test "every table of up to four small weights is exact" {
+  size = each(1..=4)
+  weights = List.filled_by(size, _ => each(0..=4))
+  if weights.sum() == 0 {
+    expect numbered(weights) fails :zero_total
+  } else {
+    expect tally(numbered(weights)) == weights.map(weight => weight * size)
+  }
+}
+
+type Small = Int where 0 <= it <= 20
+
+test "longer tables are exact" (first: Small, rest: List<Small>) {
+  weights = [first + 1] + rest.map(weight => Int(weight))
+  expect tally(numbered(weights)) == weights.map(weight => weight * weights.size)
+}
+
+// Saved seeds and replays depend on which cell holds which item, so a change here breaks users.
+test "the same entries and numbers always give the same item" {
+  table = AliasTable<Text>.new([("a", 1), ("b", 3), ("-", 0), ("c", 4), ("d", 2)])
+  grid = List.filled_by(5, column => {
+    List.filled_by(10, height => copy table.item_at(column, height)).join("")
+  })
+
+  expect grid == ["aaaaabbbbb", "cccccccccc", "bbbbbbbbbb", "cccccccccc", "dddddddddd"]
+}
+
+test "a weight of 1 beside the largest total keeps its exact share" {
+  table = numbered([1, 0, Int.max_value() - 1])
+  expect table.total == Int.max_value()
+  expect table.item_at(0, 2) == 0 and table.item_at(0, 3) == 2
+  expect table.item_at(each(1, 2), each(0, table.total - 1)) == 2
+}
+
+test "an item that's listed twice has both weights" {
+  table = AliasTable<Text>.new([("a", 1), ("b", 1), ("a", 1)])
+  expect [0, 1, 2].map(column => copy table.item_at(column, 0)) == ["a", "b", "a"]
+}
+
+unique type Ticket { number: Int }
+
+test "items may be impossible to copy, or borrowed" {
+  tickets = AliasTable.new([(Ticket { number: 7 }, 0), (Ticket { number: 8 }, 1)])
+  expect tickets.item_at(0, 0).number == 8
+
+  sentence: Text = "a longer"
+  words = AliasTable.new(sentence.words().map(word => (word, word.size - 1)))
+  expect words.item_at(0, 0) == "longer"
+}
+
+test "bad weights are refused" {
+  most = Int.max_value()
+  expect numbered([]) fails :zero_total
+  expect numbered([0, 0]) fails :zero_total
+  expect numbered([5, -1, -2]) fails :negative_weight(1)
+  expect numbered([1, -1]) fails :negative_weight(1)
+  expect numbered([Int.min_value()]) fails :negative_weight(0)
+  expect numbered([most, 1]) fails :total_overflows
+  expect numbered([most, most, 3]) fails :total_overflows  // This would wrap around to 1.
+  expect numbered([most, most, -1]) fails :negative_weight(2)
+}
+
+test "a refusal says what's wrong" {
+  expect "{WeightError.negative_weight(3)}" == "the weight at index 3 is negative"
+  expect "{WeightError.zero_total}" == "no item has a weight above zero"
+  expect "{WeightError.total_overflows}" == "the weights add up to more than 9223372036854775807"
+}
