@@ -2,7 +2,7 @@
 // weights. It's built in linear time with integers alone, and a draw takes constant time.
 //
 //     loot = AliasTable.new([("coin", 70), ("potion", 29), ("crown", 1)])
-//     drop = loot.item_at(Random.below(loot.size()), Random.below(loot.total))
+//     drop = loot.draw(bound => Random.below(bound))
 
 pub module
 
@@ -57,6 +57,14 @@ fn checked_total(weights: [Int]) -> Int fails WeightError {
 
 // The number of items, counting those of weight zero. It's also the number of columns.
 pub fn AliasTable.size(self) -> Size { @items.size }
+
+// Draws an item. `below(bound)` has to return a uniform random number in `0..bound`. It's called
+// exactly twice, with `size()` and then with `total`, so a seeded generator repeats its draws.
+pub fn AliasTable.draw<T, E>(self, below: fn(Int) -> Int fails E) -> read T fails E {
+  column = below(@size())
+  height = below(@total)
+  @item_at(column, height)
+}
 
 // Returns the item that two numbers select. The probabilities are exact if they're independent,
 // with `column` uniform in `0..size()` and `height` uniform in `0..total`.

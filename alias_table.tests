@@ -1,3 +1,7 @@
+import random
+import sim
+import tasks
+
 // A table whose items are their own indexes.
 fn numbered(weights: [Int]) -> AliasTable<Int> {
   AliasTable.new(List.filled_by(weights.size, index => (Int(index), weights[index])))
@@ -89,4 +93,46 @@ test "a refusal says what's wrong" {
   expect "{WeightError.negative_weight(3)}" == "the weight at index 3 is negative"
   expect "{WeightError.zero_total}" == "no item has a weight above zero"
   expect "{WeightError.total_overflows}" == "the weights add up to more than 9223372036854775807"
+}
+
+test "draw asks for a column and then a height, and returns the item there" {
+  table = numbered([1, 3, 0, 4, 2])
+  numbers = [each(0..5), each(0..10)]
+  var bounds = List<Int>()
+  item = table.draw(bound => {
+    bounds.push(bound)
+    numbers[bounds.size - 1]
+  })
+
+  expect bounds == [5, 10]
+  expect item == table.item_at(numbers[0], numbers[1])
+}
+
+test "a seed repeats its draws" (seed: Int) {
+  table = numbered([1, 3, 0, 4, 2])
+  var first = random.new(seed), second = random.new(seed)
+  for _ in 0..20 {
+    expect table.draw(bound => first.below(bound)) == table.draw(bound => second.below(bound))
+  }
+}
+
+data OutOfNumbers {}
+
+test "draw passes on a failure of the caller's source" {
+  expect numbered([1]).draw(_ => fail OutOfNumbers {}) fails OutOfNumbers {}
+}
+
+test "a number out of range panics, and doesn't skew the odds" {
+  sim.allow_panics(2)
+  table = numbered([1, 2])
+  (column, height) = each((-1, 0), (2, 0), (0, -1), (0, 3))
+  expect tasks.isolated(() => table.index_at(column, height)) fails tasks.StopReport {
+    reason: :panic,
+    ..,
+  }
+
+  expect tasks.isolated(() => copy table.draw(bound => bound)) fails tasks.StopReport {
+    reason: :panic,
+    ..,
+  }
 }
