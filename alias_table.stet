@@ -7,6 +7,7 @@
 pub module
 
 import ./columns { Column, lay_out }
+import ./uniform
 
 // Think of a table as a grid of `size()` columns, each `total` cells tall. Every cell holds an
 // item, and an item of weight w is in exactly `w * size()` of them. A draw looks at one cell.
@@ -64,6 +65,14 @@ pub fn AliasTable.draw<T, E>(self, below: fn(Int) -> Int fails E) -> read T fail
   column = below(@size())
   height = below(@total)
   @item_at(column, height)
+}
+
+// Draws an item from raw bits, with no bias. `next_word` has to return 64 uniform random bits.
+//
+// This takes constant time only on average, since it rejects words that would favor some items. It
+// usually takes two words, and a source that's stuck on a rejected one makes it loop forever.
+pub fn AliasTable.draw_from_bits<T, E>(self, next_word: fn() -> u64 fails E) -> read T fails E {
+  @draw(bound => uniform.below(bound, next_word))
 }
 
 // Returns the item that two numbers select. The probabilities are exact if they're independent,

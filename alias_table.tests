@@ -136,3 +136,27 @@ test "a number out of range panics, and doesn't skew the odds" {
     ..,
   }
 }
+
+test "draw_from_bits skips a biased word, and takes a column and then a height" {
+  // Column 0 has item 0 at heights 0 to 2, and item 2 above. Bounds 3 and 7 both reject word 0.
+  table = numbered([1, 2, 4])
+  (height_word, expected) = each((u64(1), 0), (u64.max_value(), 2))
+  words = [0, 1, 0, height_word]
+  var used = 0
+  item = table.draw_from_bits(() => {
+    used += 1
+    words[used - 1]
+  })
+
+  expect item == expected and used == 4
+  expect table.draw_from_bits(() => fail OutOfNumbers {}) fails OutOfNumbers {}
+}
+
+// The total is 3/8 of 2^64, so `word % total` would draw the first item 3 times in 8, and not 3
+// in 9.
+test "draw_from_bits is fair where a remainder wouldn't be" {
+  table = numbered([1 << 61, 1 << 62])
+  var rng = random.new(1), firsts = 0
+  for _ in 0..30_000 { firsts += Int(table.draw_from_bits(() => rng.next()) == 0) }
+  expect (firsts - 10_000).abs() < 330  // This is four standard deviations.
+}
