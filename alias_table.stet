@@ -6,7 +6,7 @@
 
 pub module
 
-import ./columns { Column, lay_out }
+import ./columns { Column, is_exact, lay_out }
 import ./uniform
 
 // Think of a table as a grid of `size()` columns, each `total` cells tall. Every cell holds an
@@ -19,6 +19,9 @@ pub type AliasTable<T> {
   pub readonly total: Int,
   columns: List<Column>,
 }
+  claim @items.size == @weights.size >= 1
+  claim @total == @weights.sum() >= 1
+  claim is_exact(@columns, @weights, @total)
 
 // Why a table couldn't be built. `negative_weight` holds the index of the first such entry.
 pub type WeightError = negative_weight(Size) | zero_total | total_overflows
@@ -36,6 +39,22 @@ WeightError is Shown {
 // Builds a table from pairs of an item and its weight. An item that's listed twice has both
 // weights. A negative weight is reported ahead of any problem with the total.
 pub fn AliasTable.new(take entries: List<(T, Int)>) -> AliasTable<T> fails WeightError {
+  spec given = (old entries).map(entry => entry.1)
+
+  claim if given.find_where(weight => weight < 0) is some(first) {
+    fails :negative_weight(index) and index == first
+  } else if given.sum() > Int.max_value() {
+    fails :total_overflows
+  } else if given.sum() == 0 {
+    fails :zero_total
+  } else {
+    succeeds
+      and result.weights == given
+      and identical(result.items, (old entries).map(entry => entry.0))
+  }
+
+  claim never panics
+
   weights = entries.map(entry => entry.1)
   total = checked_total(weights)
 

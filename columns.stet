@@ -4,29 +4,65 @@
 // makes `size * total` cells, of which an item is due `size * weight`: a whole number, so nothing
 // is rounded. An item is light if it's due less than one column, and heavy otherwise.
 
+part proofs/columns
+
 // The cells below `cut` belong to the item that has this column's index, and the rest to `alias`.
 pub data Column { cut: Int, alias: Size }
 
-// Returns columns in which every item has exactly the cells that it's due.
-//
+// Every column is well formed, and every item has exactly the cells that it's due.
+pub spec fn is_exact(columns: [Column], weights: [Int], total: Int) -> Bool {
+  columns.size == weights.size
+    and (every column in columns { 0 <= column.cut <= total and column.alias < columns.size })
+    and every item in 0..weights.size {
+      columns[item].cut + cells_as_alias(columns, total, item) == due(weights, item)
+    }
+}
+
+// The cells that an item has above the cuts.
+pub spec fn cells_as_alias(columns: [Column], total: Int, item: Int) -> Int {
+  columns.sum(column => if column.alias == item { total - column.cut } else { 0 })
+}
+
+// The cells that an item is due.
+pub spec fn due(weights: [Int], item: Int) -> Int { (weights.get(item) else 0) * weights.size }
+
 // This is the sweeping form of Walker's method, which needs no worklists. One cursor visits the
 // light items, and tops up the column of each from the heavy item at a second cursor, the donor.
 // Neither cursor ever goes back, so the time is linear.
 pub fn lay_out(weights: [Int], total: Int) -> List<Column> {
+  proved require total == weights.sum(), total >= 1, every weight in weights { weight >= 0 }
+  claim is_exact(result, weights, total)
+  claim never panics
+
   var columns = List.filled_by(weights.size, index => Column { cut: total, alias: index })
+  proof some_item_is_heavy(weights, total)
   var donor = next_heavy(weights, total, 0)
 
   // The cells that the donor has yet to place, beyond those that fill its own column.
   var spare = cells_due(weights, donor) - total
+  proof surplus_matches_shortfall(weights, total, 0)
+  proof lights_add_no_surplus(weights, total, 0, donor)
+  prove every item in 0..weights.size { cells_as_alias(columns, total, item) == 0 }
   for index in 0..weights.size {
-    due = cells_due(weights, index)
-    if due >= total { continue }
-    columns[index] = Column { cut: Int(due), alias: donor }
-    spare -= total - due
+    invariant is_exact_so_far(columns, weights, total, index, donor, spare)
+    invariant 0 <= spare <= due(weights, donor)
+    invariant spare + surplus(weights, total, donor + 1) == shortfall(weights, total, index)
+
+    cells = cells_due(weights, index)
+    if cells >= total { continue }
+    proof top_up_light(columns, weights, total, index, donor, spare)
+    columns[index] = Column { cut: Int(cells), alias: donor }
+    spare -= total - cells
 
     // A donor that gave too much can't fill its own column, so the next donor tops that up.
     while spare < 0 {
+      invariant is_exact_so_far(columns, weights, total, index + 1, donor, spare)
+      invariant -total <= spare <= due(weights, donor)
+      invariant spare + surplus(weights, total, donor + 1) == shortfall(weights, total, index + 1)
+
       next = next_heavy(weights, total, donor + 1)
+      proof lights_add_no_surplus(weights, total, donor + 1, next)
+      proof top_up_donor(columns, weights, total, index + 1, donor, spare, next)
       columns[donor] = Column { cut: Int(total + spare), alias: next }
       spare += cells_due(weights, next) - total
       donor = next
@@ -37,11 +73,26 @@ pub fn lay_out(weights: [Int], total: Int) -> List<Column> {
 }
 
 // This may not fit in an Int, even though the total does.
-fn cells_due(weights: [Int], index: Size) -> i128 { i128(weights[index]) * weights.size }
+fn cells_due(weights: [Int], index: Size) -> i128 {
+  proved require index < weights.size
+  claim result == due(weights, index)
 
-// Returns the first heavy item from `start` on. There has to be one.
+  i128(weights[index]) * weights.size
+}
+
+// Returns the first heavy item from `start` on.
 fn next_heavy(weights: [Int], total: Int, start: Size) -> Size {
+  proved require any item in start..weights.size { due(weights, item) >= total }
+  claim start <= result < weights.size and due(weights, result) >= total
+  claim every item in start..result { due(weights, item) < total }
+
   var index = start
-  while cells_due(weights, index) < total { index += 1 }
+  while cells_due(weights, index) < total {
+    invariant start <= index < weights.size
+    invariant every item in start..index { due(weights, item) < total }
+
+    index += 1
+  }
+
   index
 }
