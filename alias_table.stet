@@ -6,7 +6,9 @@
 
 pub module
 
-import ./columns { Column, is_exact, lay_out }
+part proofs/draws
+
+import ./columns { Column, cells_as_alias, is_exact, lay_out }
 import ./uniform
 
 // Think of a table as a grid of `size()` columns, each `total` cells tall. Every cell holds an
@@ -98,6 +100,8 @@ pub fn AliasTable.draw_from_bits<T, E>(self, next_word: fn() -> u64 fails E) -> 
 // with `column` uniform in `0..size()` and `height` uniform in `0..total`.
 pub fn AliasTable.item_at(self, column: Int, height: Int) -> read T {
   require 0 <= column < @size(), 0 <= height < @total
+  claim identical(result, @items[@index_at(column, height)])
+  claim never panics
 
   @items[@index_at(column, height)]
 }
@@ -105,7 +109,27 @@ pub fn AliasTable.item_at(self, column: Int, height: Int) -> read T {
 // Like `item_at`, but returns the item's index in `items`.
 pub fn AliasTable.index_at(self, column: Int, height: Int) -> Size {
   require 0 <= column < @size(), 0 <= height < @total
+  claim result < @size() and @weights[result] > 0
+  claim never panics
 
   Column { cut, alias } = @columns[column]
   if height < cut { column } else { alias }
+}
+
+// Running through every pair of numbers selects each item exactly in proportion to its weight:
+// `weight * size()` times out of `total * size()`.
+pub proof fn draws_are_exact<T>(table: AliasTable<T>, index: Size) {
+  require index < table.size()
+  claim range_list(0, table.size()).sum(column => {
+    range_list(0, table.total).count(height => table.index_at(column, height) == index)
+  }) == table.weights[index] * table.size()
+
+  prove every column in 0..table.size() {
+    range_list(0, table.total).count(height => table.index_at(column, height) == index)
+      == cells_in(table.columns, table.total, column, index)
+  } by {
+    count_one_column(table, column, index, table.total)
+  }
+
+  sum_columns(table.columns, table.total, index, table.size())
 }
