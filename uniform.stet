@@ -1,5 +1,7 @@
 // Turns random 64-bit words into numbers in a range, without the bias of `word % bound`.
 
+part proofs/uniform
+
 // Returns a uniform number in `0..bound`, if the words are uniform and independent. Under half of
 // all words are rejected, so it takes fewer than two on average, though there's no limit.
 pub fn below<E>(bound: Int, next_word: fn() -> u64 fails E) -> Int fails E {
@@ -14,6 +16,10 @@ pub fn below<E>(bound: Int, next_word: fn() -> u64 fails E) -> Int fails E {
 // numbers one more word than others, so it returns none for those `2^64 % bound` extra words.
 fn scale(word: u64, bound: Int) -> Int? {
   require bound >= 1
+  spec product = Int(word) * bound
+  claim (result is none) == (product % word_count() < word_count() % bound)
+  claim if result is some(number) { number == product / word_count() and 0 <= number < bound }
+  claim never panics
 
   range = u64(bound)
   low = word *% range
@@ -21,4 +27,24 @@ fn scale(word: u64, bound: Int) -> Int? {
   // The first test is implied by the second, and nearly always saves its division.
   if low < range and low < (0 -% range) % range { return none }
   Int(word.mul_high(range))
+}
+
+spec fn word_count() -> Int { 1 << 64 }
+
+// Every number in range comes from the same count of words, which is as many as it could be.
+pub proof fn scale_is_unbiased(bound: Int, number: Int) {
+  require 0 <= number < bound <= Int.max_value()
+  claim range_list(0, word_count()).count(word => scale(u64(word), bound) == number)
+    == word_count() / bound
+
+  spec first = first_accepted(bound, number)
+  spec end = first + word_count() / bound
+  run_is_in_range(bound, number)
+  prove every word in 0..word_count() {
+    (scale(u64(word), bound) == number) == (first <= word < end)
+  } by {
+    words_form_a_run(bound, number, word)
+  }
+
+  count_run(first, end, word_count())
 }
