@@ -28,6 +28,8 @@ pub spec fn cells_as_alias(columns: [Column], total: Int, item: Int) -> Int {
 // The cells that an item is due.
 pub spec fn due(weights: [Int], item: Int) -> Int { (weights.get(item) else 0) * weights.size }
 
+// Returns one column for each weight.
+//
 // This is the sweeping form of Walker's method, which needs no worklists. One cursor visits the
 // light items, and tops up the column of each from the heavy item at a second cursor, the donor.
 // Neither cursor ever goes back, so the time is linear.
@@ -45,7 +47,6 @@ pub fn lay_out(weights: [Int], total: Int) -> List<Column> {
   var spare = cells_due(weights, donor) - total
   proof surplus_matches_shortfall(weights, total, 0)
   proof lights_add_no_surplus(weights, total, 0, donor)
-  prove every item in 0..weights.size { cells_as_alias(columns, total, item) == 0 }
   for index in 0..weights.size {
     invariant is_exact_so_far(columns, weights, total, index, donor, spare)
     invariant 0 <= spare <= due(weights, donor)
@@ -63,11 +64,12 @@ pub fn lay_out(weights: [Int], total: Int) -> List<Column> {
       invariant is_exact_so_far(columns, weights, total, index + 1, donor, spare)
       invariant -total <= spare <= due(weights, donor)
       invariant spare + surplus(weights, total, donor + 1) == shortfall(weights, total, index + 1)
+
+      // The loops are nested, but this one's steps are paid for by the donor's moving on.
       invariant cost.steps() <= weights.size + index + 2 * donor + 2
 
       next = next_heavy(weights, total, donor + 1)
       proof lights_add_no_surplus(weights, total, donor + 1, next)
-      proof top_up_donor(columns, weights, total, index + 1, donor, spare, next)
       columns[donor] = Column { cut: Int(total + spare), alias: next }
       spare += cells_due(weights, next) - total
       donor = next
@@ -93,12 +95,7 @@ fn next_heavy(weights: [Int], total: Int, start: Size) -> Size {
   claim cost.steps() <= result - start + 1
 
   var index = start
-  while cells_due(weights, index) < total {
-    invariant start <= index < weights.size
-    invariant every item in start..index { due(weights, item) < total }
-
-    index += 1
-  }
+  while cells_due(weights, index) < total { index += 1 }
 
   index
 }

@@ -39,7 +39,6 @@ pub proof fn scale_is_unbiased(bound: Int, number: Int) {
 
   spec first = first_accepted(bound, number)
   spec end = first + word_count() / bound
-  run_is_in_range(bound, number)
   prove every word in 0..word_count() {
     (scale(u64(word), bound) == number) == (first <= word < end)
   } by {

@@ -59,10 +59,7 @@ proof fn surplus_matches_shortfall(weights: [Int], total: Int, start: Int) {
   claim surplus(weights, total, start) - shortfall(weights, total, start)
     == weights[start..].sum() * weights.size - total * (weights.size - start)
 
-  if start < weights.size {
-    surplus_matches_shortfall(weights, total, start + 1)
-    prove weights[start..].sum() == weights[start] + weights[start + 1..].sum()
-  }
+  if start < weights.size { surplus_matches_shortfall(weights, total, start + 1) }
 }
 
 proof fn some_item_is_heavy(weights: [Int], total: Int) {
@@ -70,7 +67,6 @@ proof fn some_item_is_heavy(weights: [Int], total: Int) {
   claim any item in 0..weights.size { due(weights, item) >= total }
 
   surplus_matches_shortfall(weights, total, 0)
-  prove due(weights, 0) >= total or shortfall(weights, total, 0) > 0
 }
 
 proof fn lights_add_no_surplus(weights: [Int], total: Int, start: Int, end: Int) {
@@ -81,17 +77,7 @@ proof fn lights_add_no_surplus(weights: [Int], total: Int, start: Int, end: Int)
   if start < end { lights_add_no_surplus(weights, total, start + 1, end) }
 }
 
-// Cutting a whole column gives cells to its alias, and to no other item.
-proof fn cutting_a_column(columns: [Column], total: Int, at: Int, column: Column) {
-  require 0 <= at < columns.size, columns[at].cut == total
-  claim every item in 0..columns.size {
-    cells_as_alias(columns.with_item_at(at, column), total, item)
-      == cells_as_alias(columns, total, item)
-        + if item == column.alias { total - column.cut } else { 0 }
-  }
-}
-
-// Each of the sweep's two writes keeps it exact so far.
+// Topping up a light item's column keeps the sweep exact so far.
 proof fn top_up_light(
   columns: [Column],
   weights: [Int],
@@ -106,29 +92,4 @@ proof fn top_up_light(
   spec column = Column { cut: due(weights, index), alias: donor }
   spec after = columns.with_item_at(index, column)
   claim is_exact_so_far(after, weights, total, index + 1, donor, spare - (total - column.cut))
-
-  cutting_a_column(columns, total, index, column)
-}
-
-proof fn top_up_donor(
-  columns: [Column],
-  weights: [Int],
-  total: Int,
-  index: Int,
-  donor: Size,
-  spare: Int,
-  next: Size,
-) {
-  require is_exact_so_far(columns, weights, total, index, donor, spare)
-  require -total <= spare < 0,
-    total <= Int.max_value(),
-    donor < next < weights.size,
-    due(weights, next) >= total
-  require every item in donor + 1..next { due(weights, item) < total }
-
-  spec column = Column { cut: total + spare, alias: next }
-  spec after = columns.with_item_at(donor, column)
-  claim is_exact_so_far(after, weights, total, index, next, spare + due(weights, next) - total)
-
-  cutting_a_column(columns, total, donor, column)
 }

@@ -9,13 +9,6 @@ spec fn first_accepted(bound: Int, number: Int) -> Int {
   (number * word_count() + word_count() % bound + bound - 1) / bound
 }
 
-proof fn run_is_in_range(bound: Int, number: Int) {
-  require 0 <= number < bound
-  claim 0 <= first_accepted(bound, number) <= word_count() - word_count() / bound
-
-  scaling_keeps_order(word_count(), first_accepted(bound, number) + word_count() / bound, bound)
-}
-
 proof fn words_form_a_run(bound: Int, number: Int, word: Int) {
   require 0 <= number < bound <= Int.max_value(), 0 <= word < word_count()
 
@@ -24,7 +17,6 @@ proof fn words_form_a_run(bound: Int, number: Int, word: Int) {
   claim (scale(u64(word), bound) == number) == (first <= word < end)
 
   scaling_keeps_order(word, first, bound)
-  scaling_keeps_order(word, end, bound)
 }
 
 proof fn count_run(first: Int, end: Int, limit: Int) {
