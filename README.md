@@ -1,2 +1,44 @@
 # alias_table
-A frozen table for repeated weighted choices, with probabilities that are exactly proportional to whole-number weights. SPEC.md describes it.
+A frozen table for repeated weighted choices, such as a game's loot drops or a load test's mix of requests. It holds items of any type, is built in linear time, and draws in constant time. It uses only integers, so the probabilities are exactly proportional to the weights.
+
+Add it to a Stet project with `stet add PATH_TO_THIS_FOLDER local/alias_table`, and then:
+
+```stet
+import local/alias_table { AliasTable }
+
+fn main() {
+  loot = AliasTable<Text>.new([("coin", 70), ("potion", 29), ("crown", 1)])
+  Console.print(loot.draw(bound => Random.below(bound)))
+}
+```
+
+The package has no randomness of its own. For draws that a seed repeats, pass `bound => rng.below(bound)`, as demo/main.stet does.
+
+| Call | What it does |
+|-|-|
+| `AliasTable.new(entries)` | Builds a table from `(item, weight)` pairs. It fails with a `WeightError`: `:negative_weight(index)`, `:zero_total`, or `:total_overflows` if the total is above 2^63 - 1. |
+| `draw(below)` | Calls `below(size())` and then `below(total)`, and returns the item that those numbers select. |
+| `item_at(column, height)` | Returns the item for two numbers that you already have, with `0 <= column < size()` and `0 <= height < total`. |
+| `index_at(column, height)` | Returns that item's index in `items`. |
+| `draw_from_bits(next_word)` | Draws from a source of random u64s, such as `() => rng.next()`. It rejects the words that would cause bias, so its time is constant only on average. |
+| `size()`, `total` | The number of items and the sum of their weights, which are the two ranges. |
+| `items`, `weights` | What the table was built from, in order. Both are read-only. |
+
+The probabilities are exact if your numbers are uniform and independent, so don't make them with `%`. A number outside its range is a bug in the caller, and panics. A draw borrows its item from the table, and copies nothing.
+
+## How it works
+Picture a grid with one column for each item, each as tall as the total weight. An item of weight `w` gets exactly `w * size()` cells, and no column holds more than two items, so a draw is one comparison. columns.stet fills the grid. Beside the items, a table takes 24 bytes for each.
+
+## What's proved
+- Running through every column and height selects each item exactly `weight * size()` times (`draws_are_exact`), and an item of weight zero is never selected.
+- `new` fails exactly when a weight is negative, or the total is zero or overflows, and says which. Otherwise the table has the items and weights that it was given.
+- `new` never panics, and nor do `item_at` and `index_at` for numbers in range. Running out of memory isn't covered.
+- `new` takes at most 10 steps for each item and 10 more, and `item_at` and `index_at` take a constant time. A step is roughly one iteration of a loop.
+- When `draw_from_bits` scales a word to a range, every number in it comes from the same count of words (`scale_is_unbiased`).
+
+The proofs about a table are checked for items of type Int, and some for Text too. The code never looks inside an item. The compiler keeps a table from changing, since other code can't write its fields and no method edits it.
+
+## What's only tested
+- That `draw` and `draw_from_bits` ask for the right ranges and pass the numbers on, and that `draw_from_bits` tries again after a rejected word.
+- Items that are borrowed or can't be copied, and the errors' messages.
+- Tables of a million items, in test/large.stet.
