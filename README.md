@@ -32,8 +32,7 @@ Picture a grid with one column for each item, each as tall as the total weight. 
 ## What's proved
 - Running through every column and height selects each item exactly `weight * size()` times (`draws_are_exact`), and an item of weight zero is never selected.
 - `new` fails exactly when a weight is negative, or the total is zero or overflows, and says which. Otherwise the table has the items and weights that it was given.
-- `new` never panics, and nor do `item_at` and `index_at` for numbers in range. Running out of memory isn't covered.
-- `new` takes at most 10 steps for each item and 10 more, and `item_at` and `index_at` take a constant time. A step is roughly one iteration of a loop.
+- `new` always ends and never panics, and the same goes for `item_at` and `index_at` with numbers in range. Running out of memory isn't covered.
 - When `draw_from_bits` scales a word to a range, every number in it comes from the same count of words (`scale_is_unbiased`).
 
 The proofs about a table are checked for items of type Int, and some for Text too. The code never looks inside an item. The compiler keeps a table from changing, since other code can't write its fields and no method edits it.
@@ -41,4 +40,4 @@ The proofs about a table are checked for items of type Int, and some for Text to
 ## What's only tested
 - That `draw` and `draw_from_bits` ask for the right ranges and pass the numbers on, and that `draw_from_bits` tries again after a rejected word.
 - Items that are borrowed or can't be copied, and the errors' messages.
-- Tables of a million items, in test/large.stet.
+- That building is linear and a draw is constant. test/large.stet builds and draws from tables of a million items, and prints the times.

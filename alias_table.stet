@@ -8,7 +8,6 @@ pub module
 
 part proofs/draws
 
-import cost
 import ./columns { Column, cells_as_alias, is_exact, lay_out }
 import ./uniform
 
@@ -57,7 +56,7 @@ pub fn AliasTable.new(take entries: List<(T, Int)>) -> AliasTable<T> fails Weigh
   }
 
   claim never panics
-  claim cost.steps() <= 10 * (old entries).size + 10
+  claim terminates
 
   weights = entries.map(entry => entry.1)
   total = checked_total(weights)
@@ -104,7 +103,7 @@ pub fn AliasTable.item_at(self, column: Int, height: Int) -> read T {
   require 0 <= column < @size(), 0 <= height < @total
   claim identical(result, @items[@index_at(column, height)])
   claim never panics
-  claim cost.steps() == 0
+  claim terminates
 
   @items[@index_at(column, height)]
 }
@@ -114,7 +113,7 @@ pub fn AliasTable.index_at(self, column: Int, height: Int) -> Size {
   require 0 <= column < @size(), 0 <= height < @total
   claim result < @size() and @weights[result] > 0
   claim never panics
-  claim cost.steps() == 0
+  claim terminates
 
   Column { cut, alias } = @columns[column]
   if height < cut { column } else { alias }

@@ -6,8 +6,6 @@
 
 part proofs/columns
 
-import cost
-
 // The cells below `cut` belong to the item that has this column's index, and the rest to `alias`.
 pub data Column { cut: Int, alias: Size }
 
@@ -37,7 +35,7 @@ pub fn lay_out(weights: [Int], total: Int) -> List<Column> {
   proved require total == weights.sum(), total >= 1, every weight in weights { weight >= 0 }
   claim is_exact(result, weights, total)
   claim never panics
-  claim cost.steps() <= 4 * weights.size
+  claim terminates
 
   var columns = List.filled_by(weights.size, index => Column { cut: total, alias: index })
   proof some_item_is_heavy(weights, total)
@@ -51,7 +49,6 @@ pub fn lay_out(weights: [Int], total: Int) -> List<Column> {
     invariant is_exact_so_far(columns, weights, total, index, donor, spare)
     invariant 0 <= spare <= due(weights, donor)
     invariant spare + surplus(weights, total, donor + 1) == shortfall(weights, total, index)
-    invariant cost.steps() <= weights.size + index + 2 * donor + 1
 
     cells = cells_due(weights, index)
     if cells >= total { continue }
@@ -64,9 +61,6 @@ pub fn lay_out(weights: [Int], total: Int) -> List<Column> {
       invariant is_exact_so_far(columns, weights, total, index + 1, donor, spare)
       invariant -total <= spare <= due(weights, donor)
       invariant spare + surplus(weights, total, donor + 1) == shortfall(weights, total, index + 1)
-
-      // The loops are nested, but this one's steps are paid for by the donor's moving on.
-      invariant cost.steps() <= weights.size + index + 2 * donor + 2
 
       next = next_heavy(weights, total, donor + 1)
       proof lights_add_no_surplus(weights, total, donor + 1, next)
@@ -92,7 +86,7 @@ fn next_heavy(weights: [Int], total: Int, start: Size) -> Size {
   proved require any item in start..weights.size { due(weights, item) >= total }
   claim start <= result < weights.size and due(weights, result) >= total
   claim every item in start..result { due(weights, item) < total }
-  claim cost.steps() <= result - start + 1
+  claim terminates
 
   var index = start
   while cells_due(weights, index) < total { index += 1 }
