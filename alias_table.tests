@@ -54,6 +54,64 @@ test "the same entries and numbers always give the same item" {
   expect grid == ["aaaaabbbbb", "cccccccccc", "bbbbbbbbbb", "cccccccccc", "dddddddddd"]
 }
 
+// Compares a table with the plain columns, at the heights where a rounded cut would show.
+fn expect_plain_answers(weights: [Int]) {
+  table = numbered(weights)
+  for column, plain in lay_out(weights, table.total) {
+    for height in [0, plain.cut / 2, plain.cut - 1, plain.cut, plain.cut + 1, table.total - 1] {
+      if 0 <= height < table.total {
+        expect table.item_at(column, height)
+          == if height < plain.cut { column } else { plain.alias }
+      }
+    }
+  }
+}
+
+type Shape = equal | scattered | rising | falling | long_tail | mostly_zero | nearly_equal
+
+fn weights_of(shape: Shape, size: Size, most: Int, edit rng: random.Rng) -> List<Int> {
+  List.filled_by(size, index => match shape {
+    :equal => most
+    :scattered => rng.below(most) + rng.below(2)
+    :rising => most / size * index
+    :falling => most / (index + 1)
+    :long_tail => most / rng.between(1, size)
+    :mostly_zero => if rng.below(100) == 0 { most } else { 0 }
+    :nearly_equal => most - rng.below(min(most + 1, 3))
+  })
+}
+
+test "tables of any shape and scale give the plain columns' answers" (seed: Int) {
+  var rng = random.new(seed)
+  size = Size(rng.between(1, 1 << rng.below(10)))
+  most = max(((Int.max_value() - 1) / size) >> rng.below(63), 1)
+  for shape in Shape.all {
+    weights = weights_of(shape, size, most, edit rng)
+    if weights.sum() > 0 { expect_plain_answers(weights) }
+  }
+}
+
+test "sizes and totals around a power of two give the plain columns' answers" {
+  var rng = random.new(1)
+  size = each(1, 2, 3, 63, 64, 65, 128, 256, 257)
+  for bits in [1, 23, 24, 25, 26, 30, 31, 32, 33, 62] {
+    for total in [(1 << bits) - 1, 1 << bits] {
+      var weights = List.filled_by(size, _ => rng.between(0, total / size))
+      weights[rng.below(size)] += total - weights.sum()
+      expect_plain_answers(weights)
+    }
+  }
+}
+
+test "a load tester's requests and a game's loot give the plain columns' answers" {
+  var rng = random.new(1), requests = List.filled_by(20_000, index => 1_000_000_000 / (index + 1))
+  rng.shuffle(edit requests)
+  expect_plain_answers(requests)
+  for size in 5..=200 {
+    expect_plain_answers(List.filled_by(size, _ => rng.between(0, 1000)))
+  }
+}
+
 test "a weight of 1 beside the largest total keeps its exact share" {
   table = numbered([1, 0, Int.max_value() - 1])
   expect table.total == Int.max_value()
