@@ -105,6 +105,8 @@ pub fn AliasTable.item_at(self, column: Int, height: Int) -> read T {
   claim never panics
   claim terminates
 
+  // Often this is the answer, and then its wait for memory overlaps the column's.
+  @items.prefetch(column)
   @items[@index_at(column, height)]
 }
 
