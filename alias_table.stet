@@ -8,22 +8,29 @@ pub module
 
 part proofs/draws
 
-import ./columns { Column, cells_as_alias, is_exact, lay_out }
+import hint
+import ./columns { Column, cells_as_alias, is_exact }
+import ./packed { PackedColumns, pack }
 import ./uniform
 
 // Think of a table as a grid of `size()` columns, each `total` cells tall. Every cell holds an
 // item, and an item of weight w is in exactly `w * size()` of them. A draw looks at one cell.
 pub type AliasTable<T> {
-  // These two are in the order that `new` was given.
+  // The items and their weights are in the order that `new` was given.
   pub readonly items: List<T>,
-  pub readonly weights: List<Int>,
   // The sum of the weights, which is at least 1.
   pub readonly total: Int,
-  columns: List<Column>,
+  columns: PackedColumns,
+  // This is last so that the fields that a draw reads are side by side in memory.
+  pub readonly weights: List<Int>,
 }
   claim @items.size == @weights.size >= 1
   claim @total == @weights.sum() >= 1
-  claim is_exact(@columns, @weights, @total)
+  tested claim is_exact(unpacked(@columns, @weights, @total), @weights, @total)
+
+spec fn unpacked(columns: PackedColumns, weights: [Int], total: Int) -> [Column] {
+  range_list(0, weights.size).map(index => columns.unpack(weights, total, index))
+}
 
 // Why a table couldn't be built. `negative_weight` holds the index of the first such entry.
 pub type WeightError = negative_weight(Size) | zero_total | total_overflows
@@ -65,7 +72,7 @@ pub fn AliasTable.new(take entries: List<(T, Int)>) -> AliasTable<T> fails Weigh
   items.reserve(weights.size)
   for (item, _) in take entries { items.push(item) }
 
-  columns = lay_out(weights, total)
+  columns = pack(weights, total)
   AliasTable { items, weights, total, columns }
 }
 
@@ -117,8 +124,14 @@ pub fn AliasTable.index_at(self, column: Int, height: Int) -> Size {
   claim never panics
   claim terminates
 
-  Column { cut, alias } = @columns[column]
-  if height < cut { column } else { alias }
+  @columns.quick_index_at(column, height) else @slow_index_at(column, height)
+}
+
+// Few draws need this, so it's kept out of the callers' loops.
+fn AliasTable.slow_index_at(self, column: Size, height: Int) -> Size {
+  hint.no_inline()
+  hint.cold_path()
+  @columns.unpack(@weights, @total, column).index_at(column, height)
 }
 
 // Running through every pair of numbers selects each item exactly in proportion to its weight:
@@ -129,12 +142,13 @@ pub proof fn draws_are_exact<T>(table: AliasTable<T>, index: Size) {
     range_list(0, table.total).count(height => table.index_at(column, height) == index)
   }) == table.weights[index] * table.size()
 
+  spec columns = unpacked(table.columns, table.weights, table.total)
   prove every column in 0..table.size() {
     range_list(0, table.total).count(height => table.index_at(column, height) == index)
-      == cells_in(table.columns, table.total, column, index)
+      == cells_in(columns, table.total, column, index)
   } by {
     count_one_column(table, column, index, table.total)
   }
 
-  sum_columns(table.columns, table.total, index, table.size())
+  sum_columns(columns, table.total, index, table.size())
 }

@@ -1,6 +1,7 @@
 import random
 import sim
 import tasks
+import ./columns { lay_out }
 
 // A table whose items are their own indexes.
 fn numbered(weights: [Int]) -> AliasTable<Int> {

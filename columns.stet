@@ -9,6 +9,11 @@ part proofs/columns
 // The cells below `cut` belong to the item that has this column's index, and the rest to `alias`.
 pub data Column { cut: Int, alias: Size }
 
+// Returns the index of the item at a height, given this column's own index.
+pub fn Column.index_at(self, own: Size, height: Int) -> Size {
+  if height < @cut { own } else { @alias }
+}
+
 // Every column is well formed, and every item has exactly the cells that it's due.
 pub spec fn is_exact(columns: [Column], weights: [Int], total: Int) -> Bool {
   columns.size == weights.size
