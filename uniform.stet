@@ -2,8 +2,6 @@
 
 part proofs/uniform
 
-import hint
-
 // Returns a uniform number in `0..bound`, if the words are uniform and independent. Under half of
 // all words are rejected, so it takes fewer than two on average, though there's no limit.
 pub fn below<E>(bound: Int, next_word: fn() -> u64 fails E) -> Int fails E {
@@ -27,18 +25,10 @@ fn scale(word: u64, bound: Int) -> Int? {
   range = u64(bound)
   low = word *% range
 
-  // The first test is implied by the second, and nearly always saves its division.
-  if low < range and low < extra_words(range) { return none }
+  // This is `low < 2^64 % range`. The first test nearly always saves the division, and since that
+  // depends on the word, the compiler can't do it ahead of each of a caller's loops.
+  if low < range and (~low) % range < range - 1 - low { return none }
   Int(word.mul_high(range))
-}
-
-// This is kept out of line, or the compiler would divide ahead of each of a caller's loops.
-fn extra_words(range: u64) -> u64 {
-  require range >= 1
-
-  hint.no_inline()
-  hint.cold_path()
-  (0 -% range) % range
 }
 
 spec fn word_count() -> Int { 1 << 64 }
