@@ -79,7 +79,7 @@ pub fn lay_out(weights: [Int], total: Int) -> List<Column> {
 }
 
 // This may not fit in an Int, even though the total does.
-fn cells_due(weights: [Int], index: Size) -> i128 {
+pub fn cells_due(weights: [Int], index: Size) -> i128 {
   proved require index < weights.size
   claim result == due(weights, index)
 

@@ -6,7 +6,8 @@
 // kept on the side.
 
 import masks
-import ./columns { Column, lay_out }
+import ./columns { Column, cells_due, lay_out }
+import ./heavy_set { HeavySet }
 
 // A table uses at most one of the two lists. This isn't a variant, because this way a draw's test
 // of its index also finds which list that is.
@@ -18,7 +19,7 @@ pub type PackedColumns {
 }
 
 // What a table that isn't small keeps beside its rounded words, or in place of them.
-type Rest = heavy_items(HeavyItems) | plain(List<Column>)
+type Rest = heavy_cuts(HeavyCuts) | plain(List<Column>)
 
 const max_small_size = 256
 const max_small_total = (1 << 23) - 1
@@ -26,11 +27,8 @@ const max_small_total = (1 << 23) - 1
 // Longer aliases would leave so little of a cut that many draws would need the rest of it.
 const max_rounded_size = 1 << 24
 
-// The heavy items' cuts are in order. Those past the end of `cuts` fill their own columns.
-type HeavyItems { blocks: List<Block>, cuts: List<Int> }
-
-// Which of 64 items in a row are heavy, and how many heavy items come before them.
-type Block { heavy: u64, heavy_before: Size }
+// The heavy items' cuts, in order. Those past the end of `cuts` fill their own columns.
+type HeavyCuts { heavy: HeavySet, cuts: List<Int> }
 
 // How one table's words are made.
 type Format { scale: u64, alias_mask: u32 }
@@ -61,34 +59,57 @@ fn small_column(word: u32) -> Column { Column { cut: word >> 9, alias: word & 25
 pub fn pack(weights: [Int], total: Int, max_size: Size = max_rounded_size) -> PackedColumns {
   proved require total == weights.sum(), total >= 1, every weight in weights { weight >= 0 }
 
-  columns = lay_out(weights, total)
-  if weights.size > max_size { return PackedColumns { rest: Box.of(Rest.plain(columns)) } }
-
-  is_small = weights.size <= max_small_size and total <= max_small_total
-  format = if is_small { small_format } else { Format.new(weights.size, total) }
-  words = columns.map(column => format.word(column.cut, column.alias))
-  if is_small { return PackedColumns { small: words } }
-
-  least_heavy = total.ceil_div(weights.size)
-  var cuts = List<Int>()
-  for index, column in columns {
-    if weights[index] >= least_heavy and column.cut < total { cuts.push(column.cut) }
+  if weights.size > max_size {
+    return PackedColumns { rest: Box.of(Rest.plain(lay_out(weights, total))) }
   }
 
-  blocks = find_heavy(weights, least_heavy)
-  heavy = HeavyItems { blocks, cuts }
-  PackedColumns { rounded: words, format, rest: Box.of(Rest.heavy_items(heavy)) }
+  heavy = HeavySet.new(weights, total)
+  if weights.size <= max_small_size and total <= max_small_total {
+    return PackedColumns { small: sweep(weights, total, heavy, small_format, keeps_cuts: false).0 }
+  }
+
+  format = Format.new(weights.size, total)
+  (rounded, cuts) = sweep(weights, total, heavy, format, keeps_cuts: true)
+  PackedColumns { rounded, format, rest: Box.of(Rest.heavy_cuts(HeavyCuts { heavy, cuts })) }
 }
 
-fn find_heavy(weights: [Int], least_heavy: Int) -> List<Block> {
-  var count: Size = 0
-  List.filled_by(weights.size.ceil_div(64), number => {
-    row = weights.chunk_up_to(number, 64)
-    heavy = masks.bitmask_x64(lane => lane < row.size and row[lane] >= least_heavy)
-    block = Block { heavy, heavy_before: count }
-    count += heavy.count_ones()
-    block
-  })
+// This is the sweep of `lay_out`, but it writes words, and its cursors jump straight to the next
+// light or heavy item. It also returns the exact cuts of the donors that it topped up, if asked.
+fn sweep(
+  weights: [Int],
+  total: Int,
+  heavy: HeavySet,
+  format: Format,
+  keeps_cuts: Bool,
+) -> (List<u32>, List<Int>) {
+  full = format.word(total, 0)
+  var words = List.filled_by(weights.size, index => full | u32(index)), cuts = List<Int>()
+  if keeps_cuts { cuts.reserve_exact(heavy.size) }
+
+  var donor = heavy.next(0)
+  var spare = cells_due(weights, donor) - total
+  for block in 0..weights.size.ceil_div(64) {
+    var lights = heavy.lights_in(block)
+    while lights != 0 {
+      index = block * 64 + masks.first_set_bit(lights)
+      if index >= weights.size { break }
+      lights = masks.clear_first_set_bit(lights)
+
+      cells = weights[index] * weights.size
+      words[index] = format.word(cells, donor)
+      spare -= total - cells
+      while spare < 0 {
+        next = heavy.next(donor + 1)
+        cut = Int(total + spare)
+        words[donor] = format.word(cut, next)
+        if keeps_cuts { cuts.push(cut) }
+        spare += cells_due(weights, next) - total
+        donor = next
+      }
+    }
+  }
+
+  (words, cuts)
 }
 
 // Returns the index of the item in a cell, or none if no word can tell.
@@ -107,17 +128,15 @@ pub fn PackedColumns.quick_index_at(self, column: Size, height: Int) -> Size? {
 pub fn PackedColumns.unpack(self, weights: [Int], total: Int, index: Size) -> Column {
   rest = @rest else return small_column(@small[index])
   match rest.value {
-    :heavy_items(heavy) => Column {
-      cut: heavy.exact_cut(weights, total, index),
+    :heavy_cuts(cuts) => Column {
+      cut: cuts.exact_cut(weights, total, index),
       alias: @rounded[index] & @format.alias_mask,
     }
     :plain(columns) => columns[index]
   }
 }
 
-fn HeavyItems.exact_cut(self, weights: [Int], total: Int, index: Size) -> Int {
-  Block { heavy, heavy_before } = @blocks[index / 64]
-  bit = u64(1) << (index % 64)
-  if (heavy & bit) == 0 { return weights[index] * weights.size }
-  @cuts.get(heavy_before + (heavy & (bit - 1)).count_ones()) else total
+fn HeavyCuts.exact_cut(self, weights: [Int], total: Int, index: Size) -> Int {
+  if not @heavy.has(index) { return weights[index] * weights.size }
+  @cuts.get(@heavy.count_before(index)) else total
 }

@@ -1,0 +1,59 @@
+// Which of a table's items are heavy, as one bit for each.
+
+import masks
+
+pub type HeavySet { blocks: List<Block>, pub readonly size: Size }
+
+// Which of 64 items in a row are heavy, and how many heavy items come before them.
+type Block { heavy: u64, before: Size }
+
+pub simd fn HeavySet.new(weights: [Int], total: Int) -> HeavySet {
+  require weights.size >= 1
+
+  least = total.ceil_div(weights.size)
+  var blocks = List<Block>(), size: Size = 0
+  blocks.reserve_exact(weights.size.ceil_div(64))
+  for block in 0..weights.size.ceil_div(64) {
+    heavy = at_least(weights.chunk_up_to(block, 64), least)
+    blocks.push(Block { heavy, before: size })
+    size += heavy.count_ones()
+  }
+
+  HeavySet { blocks, size }
+}
+
+// Returns a bit for each weight. A whole row has its own case so that it's vectorized.
+inline fn at_least(row: [Int], least: Int) -> u64 {
+  require row.size <= 64
+
+  if row.size == 64 { return masks.bitmask_x64(lane => row[lane] >= least) }
+
+  var mask: u64 = 0
+  for lane, weight in row { mask |= u64(weight >= least) << lane }
+  mask
+}
+
+pub fn HeavySet.has(self, index: Size) -> Bool {
+  ((@blocks[index / 64].heavy >> (index % 64)) & 1) == 1
+}
+
+pub fn HeavySet.count_before(self, index: Size) -> Size {
+  Block { heavy, before } = @blocks[index / 64]
+  before + (heavy & ((u64(1) << (index % 64)) - 1)).count_ones()
+}
+
+// Returns a bit for each light item among the 64 from `block * 64`, and for each past the last
+// item.
+pub fn HeavySet.lights_in(self, block: Size) -> u64 { ~@blocks[block].heavy }
+
+// Returns the first heavy item from `start` on. There has to be one.
+pub inline fn HeavySet.next(self, start: Size) -> Size {
+  var block = start / 64
+  var heavy = @blocks[block].heavy & ~((u64(1) << (start % 64)) - 1)
+  while heavy == 0 {
+    block += 1
+    heavy = @blocks[block].heavy
+  }
+
+  block * 64 + masks.first_set_bit(heavy)
+}
