@@ -65,24 +65,27 @@ pub fn AliasTable.new(take entries: List<(T, Int)>) -> AliasTable<T> fails Weigh
   claim never panics
   claim terminates
 
-  weights = entries.map(entry => entry.1)
-  total = checked_total(weights)
+  // This is one pass, since a long list of entries doesn't fit in the cache.
+  var items = List<T>(), weights = List<Int>(), sum: i128 = 0, least = 0
+  items.reserve_exact(entries.size)
+  weights.reserve_exact(entries.size)
+  for (item, weight) in take entries {
+    items.push(item)
+    weights.push(weight)
+    sum += weight
+    least = min(least, weight)
+  }
 
-  var items = List<T>()
-  items.reserve(weights.size)
-  for (item, _) in take entries { items.push(item) }
+  if least < 0 and weights.find_where(weight => weight < 0) is some(index) {
+    fail :negative_weight(index)
+  }
 
+  if sum > Int.max_value() { fail :total_overflows }
+  if sum == 0 { fail :zero_total }
+
+  total = Int(sum)
   columns = pack(weights, total)
   AliasTable { items, weights, total, columns }
-}
-
-fn checked_total(weights: [Int]) -> Int fails WeightError {
-  if weights.find_where(weight => weight < 0) is some(index) { fail :negative_weight(index) }
-
-  var total = 0
-  for weight in weights { total = total.checked_add(weight) else fail :total_overflows }
-  if total == 0 { fail :zero_total }
-  total
 }
 
 // The number of items, counting those of weight zero. It's also the number of columns.
