@@ -26,11 +26,7 @@ pub type AliasTable<T> {
 }
   claim @items.size == @weights.size >= 1
   claim @total == @weights.sum() >= 1
-  tested claim is_exact(unpacked(@columns, @weights, @total), @weights, @total)
-
-spec fn unpacked(columns: PackedColumns, weights: [Int], total: Int) -> [Column] {
-  range_list(0, weights.size).map(index => columns.unpack(weights, total, index))
-}
+  claim @columns.is_valid(@weights, @total)
 
 // Why a table couldn't be built. `negative_weight` holds the index of the first such entry.
 pub type WeightError = negative_weight(Size) | zero_total | total_overflows
@@ -69,7 +65,11 @@ pub fn AliasTable.new(take entries: List<(T, Int)>) -> AliasTable<T> fails Weigh
   var items = List<T>(), weights = List<Int>(), sum: i128 = 0, least = 0
   items.reserve_exact(entries.size)
   weights.reserve_exact(entries.size)
-  for (item, weight) in take entries {
+  for at, (item, weight) in take entries {
+    invariant identical(items, (old entries)[..at].map(entry => entry.0)) and weights == given[..at]
+    invariant sum == weights.sum() and at * Int.min_value() <= sum <= at * Int.max_value()
+    invariant (least < 0) == weights.any(other => other < 0)
+
     items.push(item)
     weights.push(weight)
     sum += weight
@@ -123,6 +123,7 @@ pub fn AliasTable.item_at(self, column: Int, height: Int) -> read T {
 // Like `item_at`, but returns the item's index in `items`.
 pub fn AliasTable.index_at(self, column: Int, height: Int) -> Size {
   require 0 <= column < @size(), 0 <= height < @total
+  claim result == @columns.unpacked[column].index_at(column, height)
   claim result < @size() and @weights[result] > 0
   claim never panics
   claim terminates
@@ -132,6 +133,8 @@ pub fn AliasTable.index_at(self, column: Int, height: Int) -> Size {
 
 // Few draws need this, so it's kept out of the callers' loops.
 fn AliasTable.slow_index_at(self, column: Size, height: Int) -> Size {
+  proved require column < @size()
+
   hint.no_inline()
   hint.cold_path()
   @columns.unpack(@weights, @total, column).index_at(column, height)
@@ -145,7 +148,7 @@ pub proof fn draws_are_exact<T>(table: AliasTable<T>, index: Size) {
     range_list(0, table.total).count(height => table.index_at(column, height) == index)
   }) == table.weights[index] * table.size()
 
-  spec columns = unpacked(table.columns, table.weights, table.total)
+  spec columns = table.columns.unpacked
   prove every column in 0..table.size() {
     range_list(0, table.total).count(height => table.index_at(column, height) == index)
       == cells_in(columns, table.total, column, index)

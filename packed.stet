@@ -5,9 +5,11 @@
 // exact cut can be recovered: a light item's is the cells that it's due, and the heavy items' are
 // kept on the side.
 
+part proofs/packed
+
 import masks
-import ./columns { Column, cells_due, lay_out }
-import ./heavy_set { HeavySet }
+import ./columns { Column, cells_due, due, is_exact, lay_out }
+import ./heavy_set { HeavySet, heavy_count }
 
 // A table uses at most one of the two lists. This isn't a variant, because this way a draw's test
 // of its index also finds which list that is.
@@ -16,6 +18,8 @@ pub type PackedColumns {
   rounded: List<u32> = [],
   format: Format = small_format,
   rest: Box<Rest>? = none,
+  // The columns that the other fields stand for.
+  pub readonly unpacked: ProofOnly<List<Column>>,
 }
 
 // What a table that isn't small keeps beside its rounded words, or in place of them.
@@ -35,6 +39,7 @@ type Format { scale: u64, alias_mask: u32 }
 
 fn Format.new(size: Size, total: Int) -> Format {
   require 1 <= size <= max_rounded_size, total >= 1
+  claim result.fits(size, total)
 
   Format {
     scale: u64(1) << (63 - u64(total).bit_width()),
@@ -47,6 +52,10 @@ fn Format.new(size: Size, total: Int) -> Format {
 fn Format.level(self, half_cells: u64) -> u32 { u32((half_cells * @scale) >> 32) }
 
 fn Format.word(self, cut: Int, alias: Size) -> u32 {
+  proved require cut >= 0, @fits(alias + 1, cut)
+  claim @encodes(result, Column { cut, alias })
+  claim never panics
+
   (@level(u64(cut) * 2) & ~@alias_mask) | u32(alias)
 }
 
@@ -58,74 +67,134 @@ fn small_column(word: u32) -> Column { Column { cut: word >> 9, alias: word & 25
 // Returns the columns that `lay_out` does. Only tests pass a `max_size`.
 pub fn pack(weights: [Int], total: Int, max_size: Size = max_rounded_size) -> PackedColumns {
   proved require total == weights.sum(), total >= 1, every weight in weights { weight >= 0 }
+  proved require max_size <= max_rounded_size
+  claim result.is_valid(weights, total)
+  claim never panics
+  claim terminates
 
   if weights.size > max_size {
-    return PackedColumns { rest: Box.of(Rest.plain(lay_out(weights, total))) }
+    plain = lay_out(weights, total)
+    return PackedColumns { unpacked: proof_only(plain), rest: Box.of(Rest.plain(plain)) }
   }
 
   heavy = HeavySet.new(weights, total)
   if weights.size <= max_small_size and total <= max_small_total {
-    return PackedColumns { small: sweep(weights, total, heavy, small_format, keeps_cuts: false).0 }
+    Swept { words, unpacked, .. } = sweep(weights, total, heavy, small_format, keeps_cuts: false)
+    prove every index, word in words { small_column(word) == unpacked[index] } by {
+      small_words_are_exact(word, unpacked[index])
+    }
+
+    return PackedColumns { small: words, unpacked }
   }
 
   format = Format.new(weights.size, total)
-  (rounded, cuts) = sweep(weights, total, heavy, format, keeps_cuts: true)
-  PackedColumns { rounded, format, rest: Box.of(Rest.heavy_cuts(HeavyCuts { heavy, cuts })) }
+  Swept { words, cuts, unpacked } = sweep(weights, total, heavy, format, keeps_cuts: true)
+  rest = Box.of(Rest.heavy_cuts(HeavyCuts { heavy, cuts }))
+  PackedColumns { rounded: words, format, rest, unpacked }
 }
+
+type Swept { words: List<u32>, cuts: List<Int>, unpacked: ProofOnly<List<Column>> }
 
 // This is the sweep of `lay_out`, but it writes words, and its cursors jump straight to the next
 // light or heavy item. It also returns the exact cuts of the donors that it topped up, if asked.
-fn sweep(
-  weights: [Int],
-  total: Int,
-  heavy: HeavySet,
-  format: Format,
-  keeps_cuts: Bool,
-) -> (List<u32>, List<Int>) {
-  full = format.word(total, 0)
-  var words = List.filled_by(weights.size, index => full | u32(index)), cuts = List<Int>()
+fn sweep(weights: [Int], total: Int, heavy: HeavySet, format: Format, keeps_cuts: Bool) -> Swept {
+  proved require total == weights.sum(), total >= 1, every weight in weights { weight >= 0 }
+  proved require heavy.describes(weights, total), format.fits(weights.size, total)
+  claim is_exact(result.unpacked, weights, total)
+  claim format.encodes_all(result.words, result.unpacked)
+  claim if keeps_cuts { has_heavy_cuts(result.cuts, result.unpacked, weights, total) }
+  claim never panics
+  claim terminates
+
+  var words = List.filled_by(weights.size, index => format.word(total, index)), cuts = List<Int>()
   if keeps_cuts { cuts.reserve_exact(heavy.size) }
 
+  proof columns.some_item_is_heavy(weights, total)
   var donor = heavy.next(0)
   var spare = cells_due(weights, donor) - total
+  spec var plain = range_list(0, weights.size).map(index => Column { cut: total, alias: index })
+  spec var done = 0
+  proof columns.surplus_matches_shortfall(weights, total, 0)
+  proof columns.lights_add_no_surplus(weights, total, 0, donor)
+  proof heavy_set.lights_are_not_counted(weights, total, 0, donor)
   for block in 0..weights.size.ceil_div(64) {
+    invariant done == min(block * 64, weights.size) and spare >= 0
+    invariant is_sweeping(plain, weights, total, done, donor, spare)
+    invariant format.encodes_all(words, plain)
+    invariant if keeps_cuts { has_cuts_so_far(cuts, plain, weights, total, donor) }
+
     var lights = heavy.lights_in(block)
     while lights != 0 {
+      invariant block * 64 <= done <= min(block * 64 + 64, weights.size) and spare >= 0
+      invariant every item in block * 64..block * 64 + 64 {
+        has_bit(lights, item - block * 64) == (item >= done and due(weights, item) < total)
+      }
+
+      invariant is_sweeping(plain, weights, total, done, donor, spare)
+      invariant format.encodes_all(words, plain)
+      invariant if keeps_cuts { has_cuts_so_far(cuts, plain, weights, total, donor) }
+      decreases lights
+
       index = block * 64 + masks.first_set_bit(lights)
       if index >= weights.size { break }
       lights = masks.clear_first_set_bit(lights)
 
+      prove done <= index and due(weights, index) < total
+      proof skip_heavy_items(plain, weights, total, done, index, donor, spare)
+      proof columns.top_up_light(plain, weights, total, index, donor, spare)
       cells = weights[index] * weights.size
+      spec plain = plain.with_item_at(index, Column { cut: cells, alias: donor })
+      spec done = index + 1
       words[index] = format.word(cells, donor)
       spare -= total - cells
       while spare < 0 {
+        invariant is_sweeping(plain, weights, total, done, donor, spare)
+        invariant format.encodes_all(words, plain)
+        invariant if keeps_cuts { has_cuts_so_far(cuts, plain, weights, total, donor) }
+        decreases weights.size - donor
+
         next = heavy.next(donor + 1)
         cut = Int(total + spare)
+        proof top_up_donor(plain, weights, total, done, donor, spare, next)
+        proof keep_cut(cuts, plain, weights, total, donor, Column { cut, alias: next })
+        spec plain = plain.with_item_at(donor, Column { cut, alias: next })
         words[donor] = format.word(cut, next)
         if keeps_cuts { cuts.push(cut) }
         spare += cells_due(weights, next) - total
         donor = next
       }
     }
+
+    spec end = min(block * 64 + 64, weights.size)
+    proof skip_heavy_items(plain, weights, total, done, end, donor, spare)
+    spec done = end
   }
 
-  (words, cuts)
+  proof finish_sweep(cuts, plain, weights, total, donor, spare)
+  Swept { words, cuts, unpacked: proof_only(plain) }
 }
 
 // Returns the index of the item in a cell, or none if no word can tell.
 pub fn PackedColumns.quick_index_at(self, column: Size, height: Int) -> Size? {
   require height >= 0
+  proved require @has_words_of_columns(), column < @unpacked.size
+  claim if result is some(index) { index == @unpacked[column].index_at(column, height) }
 
   if @small.get(column) is some(word) { return small_column(word).index_at(column, height) }
 
   word = try @rounded.get(column)
   level = @format.level(u64(height) * 2 + 1)
   if (level ^ word) <= @format.alias_mask { return none }
+  proof levels_keep_order(@format, word, @unpacked[column], height, level)
   if level < word { column } else { Size(word & @format.alias_mask) }
 }
 
 // Returns one column exactly, given the weights and the total that were packed.
 pub fn PackedColumns.unpack(self, weights: [Int], total: Int, index: Size) -> Column {
+  proved require @is_valid(weights, total), index < weights.size
+  claim result == @unpacked[index]
+  claim never panics
+
   rest = @rest else return small_column(@small[index])
   match rest.value {
     :heavy_cuts(cuts) => Column {
@@ -137,6 +206,9 @@ pub fn PackedColumns.unpack(self, weights: [Int], total: Int, index: Size) -> Co
 }
 
 fn HeavyCuts.exact_cut(self, weights: [Int], total: Int, index: Size) -> Int {
+  proved require @heavy.describes(weights, total), index < weights.size
+
+  proof heavy_set.rank_is_count(@heavy, weights, total, index)
   if not @heavy.has(index) { return weights[index] * weights.size }
   @cuts.get(@heavy.count_before(index)) else total
 }

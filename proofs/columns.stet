@@ -4,7 +4,7 @@
 part of columns
 
 // How many cells the heavy items from `start` on are due, beyond their own columns.
-spec fn surplus(weights: [Int], total: Int, start: Int) -> Int {
+pub spec fn surplus(weights: [Int], total: Int, start: Int) -> Int {
   decreases weights.size - start
   claim result >= 0
   claim if result > 0 {
@@ -18,7 +18,7 @@ spec fn surplus(weights: [Int], total: Int, start: Int) -> Int {
 }
 
 // How many cells the light items from `start` on leave empty in their own columns.
-spec fn shortfall(weights: [Int], total: Int, start: Int) -> Int {
+pub spec fn shortfall(weights: [Int], total: Int, start: Int) -> Int {
   decreases weights.size - start
   claim result >= 0
 
@@ -28,7 +28,7 @@ spec fn shortfall(weights: [Int], total: Int, start: Int) -> Int {
 
 // The state of the sweep. The light items before `index` and the heavy ones before `donor` have all
 // their cells, the donor has all but `spare`, and the rest have only their own uncut columns.
-spec fn is_exact_so_far(
+pub spec fn is_exact_so_far(
   columns: [Column],
   weights: [Int],
   total: Int,
@@ -53,7 +53,7 @@ spec fn is_exact_so_far(
 }
 
 // When `start` is 0 and `total` is the sum, the right side is 0, so the two are equal.
-proof fn surplus_matches_shortfall(weights: [Int], total: Int, start: Int) {
+pub proof fn surplus_matches_shortfall(weights: [Int], total: Int, start: Int) {
   require 0 <= start <= weights.size
   decreases weights.size - start
   claim surplus(weights, total, start) - shortfall(weights, total, start)
@@ -62,14 +62,14 @@ proof fn surplus_matches_shortfall(weights: [Int], total: Int, start: Int) {
   if start < weights.size { surplus_matches_shortfall(weights, total, start + 1) }
 }
 
-proof fn some_item_is_heavy(weights: [Int], total: Int) {
+pub proof fn some_item_is_heavy(weights: [Int], total: Int) {
   require total == weights.sum(), total >= 1
   claim any item in 0..weights.size { due(weights, item) >= total }
 
   surplus_matches_shortfall(weights, total, 0)
 }
 
-proof fn lights_add_no_surplus(weights: [Int], total: Int, start: Int, end: Int) {
+pub proof fn lights_add_no_surplus(weights: [Int], total: Int, start: Int, end: Int) {
   require start <= end <= weights.size, every item in start..end { due(weights, item) < total }
   decreases end - start
   claim surplus(weights, total, start) == surplus(weights, total, end)
@@ -77,8 +77,16 @@ proof fn lights_add_no_surplus(weights: [Int], total: Int, start: Int, end: Int)
   if start < end { lights_add_no_surplus(weights, total, start + 1, end) }
 }
 
+pub proof fn heavies_add_no_shortfall(weights: [Int], total: Int, start: Int, end: Int) {
+  require start <= end <= weights.size, every item in start..end { due(weights, item) >= total }
+  decreases end - start
+  claim shortfall(weights, total, start) == shortfall(weights, total, end)
+
+  if start < end { heavies_add_no_shortfall(weights, total, start + 1, end) }
+}
+
 // Topping up a light item's column keeps the sweep exact so far.
-proof fn top_up_light(
+pub proof fn top_up_light(
   columns: [Column],
   weights: [Int],
   total: Int,

@@ -13,7 +13,7 @@ proof fn count_one_column<T>(table: AliasTable<T>, column: Int, item: Int, top: 
   require 0 <= column < table.size(), 0 <= top <= table.total
   decreases top
   claim range_list(0, top).count(height => table.index_at(column, height) == item)
-    == cells_in(unpacked(table.columns, table.weights, table.total), top, column, item)
+    == cells_in(table.columns.unpacked, top, column, item)
 
   if top > 0 { count_one_column(table, column, item, top - 1) }
 }
