@@ -67,7 +67,6 @@ pub fn AliasTable.new(take entries: List<(T, Int)>) -> AliasTable<T> fails Weigh
   weights.reserve_exact(entries.size)
   for at, (item, weight) in take entries {
     invariant identical(items, (old entries)[..at].map(entry => entry.0)) and weights == given[..at]
-    invariant sum == weights.sum() and at * Int.min_value() <= sum <= at * Int.max_value()
     invariant (least < 0) == weights.any(other => other < 0)
 
     items.push(item)

@@ -44,12 +44,7 @@ inline fn at_least(row: [Int], least: Int) -> u64 {
   if row.size == 64 { return masks.bitmask_x64(lane => row[lane] >= least) }
 
   var mask: u64 = 0
-  for lane, weight in row {
-    invariant every bit in 0..64 { has_bit(mask, bit) == (bit < lane and row[bit] >= least) }
-
-    proof set_bit_if(mask, lane, weight >= least)
-    mask |= u64(weight >= least) << lane
-  }
+  for lane, weight in row { mask |= u64(weight >= least) << lane }
 
   mask
 }

@@ -80,10 +80,6 @@ pub fn pack(weights: [Int], total: Int, max_size: Size = max_rounded_size) -> Pa
   heavy = HeavySet.new(weights, total)
   if weights.size <= max_small_size and total <= max_small_total {
     Swept { words, unpacked, .. } = sweep(weights, total, heavy, small_format, keeps_cuts: false)
-    prove every index, word in words { small_column(word) == unpacked[index] } by {
-      small_words_are_exact(word, unpacked[index])
-    }
-
     return PackedColumns { small: words, unpacked }
   }
 

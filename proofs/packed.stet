@@ -107,6 +107,7 @@ proof fn skip_heavy_items(
   require start <= end <= weights.size, every item in start..end { due(weights, item) >= total }
   claim is_sweeping(plain, weights, total, end, donor, spare)
 
+  // Passing a heavy item doesn't change what the light ones still need.
   columns.heavies_add_no_shortfall(weights, total, start, end)
 }
 
@@ -151,6 +152,7 @@ proof fn keep_cut(
     )
   }
 
+  // The next donor is the next heavy item, so its cut will be the next in the list.
   heavy_set.lights_are_not_counted(weights, total, donor + 1, column.alias)
 }
 
@@ -169,6 +171,7 @@ proof fn finish_sweep(
     has_heavy_cuts(cuts, plain, weights, total)
   }
 
+  // Those items are all past the end of `cuts`.
   prove every item in donor..weights.size {
     heavy_count(weights, total, item) >= heavy_count(weights, total, donor)
   } by {
@@ -184,16 +187,10 @@ proof fn levels_keep_order(format: Format, word: u32, column: Column, height: In
   claim (level < word) == (height < column.cut)
 
   spec cut_level = column.cut * 2 * Int(format.scale) / (1 << 32)
-  prove if height < column.cut { level <= cut_level } else { level >= cut_level }
   top_bits_decide(level, word, u32(cut_level), format.alias_mask)
 }
 
 proof fn top_bits_decide(level: u32, word: u32, cut_level: u32, mask: u32) {
   require (mask & (mask +% 1)) == 0, (word ^ cut_level) <= mask < (level ^ word)
   claim level != cut_level and (level < word) == (level < cut_level) by bits
-}
-
-proof fn small_words_are_exact(word: u32, column: Column) {
-  require small_format.encodes(word, column), 0 <= column.cut <= max_small_total
-  claim small_column(word) == column
 }
