@@ -33,7 +33,7 @@ fn try_shape(shape: Shape, size: Size) -> Bool {
   var rng = random.new(2), drawn = List.filled(draw_count, Size(0))
   for edit item in drawn { item = table.draw(bound => rng.below(bound)) }
   took = Clock.monotonic() - built
-  Console.print("{shape}: built in {built - started}, {draw_count} draws in {took}")
+  Console.print("{size} {shape}: built in {built - started}, {draw_count} draws in {took}")
 
   var shares = [0; 10], counts = [0; 10]
   for index, weight in weights { shares[index * 10 / size] += weight }
@@ -63,5 +63,10 @@ fn main() {
 
   for shape in Shape.all {
     if not try_shape(shape, size) { fail WrongDraws { shape } }
+  }
+
+  // These are the largest table whose columns are packed, and the smallest whose columns aren't.
+  for edge in [1 << 24, (1 << 24) + 1] {
+    if not try_shape(:scattered, edge) { fail WrongDraws { shape: :scattered } }
   }
 }
