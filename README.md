@@ -27,7 +27,15 @@ The package has no randomness of its own. For draws that a seed repeats, pass `b
 The probabilities are exact if your numbers are uniform and independent, so don't make them with `%`. A number outside its range is a bug in the caller, and panics. A draw borrows its item from the table, and copies nothing.
 
 ## How it works
-Picture a grid with one column for each item, each as tall as the total weight. An item of weight `w` gets exactly `w * size()` cells, and no column holds more than two items, so a draw is one comparison. columns.stet fills the grid. Beside the items, a table takes 24 bytes for each.
+Picture a grid with one column for each item, each as tall as the total weight. An item of weight `w` gets exactly `w * size()` cells, and no column holds more than two items, so a draw is one comparison. columns.stet is the plain way to fill the grid, and packed.stet fills the same grid faster and in less room.
+
+| Table | Bytes for each item, beside the item itself |
+|-|-|
+| Up to 256 items, with a total below 2^23 | 12 |
+| Others of up to 2^24 items | 12.25, and 8 more if its weight is at least the mean |
+| Larger | 24 |
+
+A draw from a large table, or from one of many small ones, mostly waits for memory. bench/load.stet times both.
 
 ## What's proved
 - Running through every column and height selects each item exactly `weight * size()` times (`draws_are_exact`), and an item of weight zero is never selected.
@@ -39,5 +47,6 @@ The proofs about a table are checked for items of type Int, and some for Text to
 
 ## What's only tested
 - That `draw` and `draw_from_bits` ask for the right ranges and pass the numbers on, and that `draw_from_bits` tries again after a rejected word.
+- That the packed grid has each item in the same cells as the plain one, so that saved seeds give the same draws. Each grid is proved exact by itself.
 - Items that are borrowed or can't be copied, and the errors' messages.
-- That building is linear and a draw is constant. test/large.stet builds and draws from tables of a million items, and prints the times.
+- That building is linear and a draw is constant. test/large.stet builds and draws from tables of a million items, and two of 16 million, and prints the times.
