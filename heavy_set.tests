@@ -10,6 +10,7 @@ test "a set agrees with a scan of the weights, across blocks and gaps" (seed: In
   (size, gap) = (each(1, 63, 64, 65, 128, 300), each(1, 150))
   weights = List.filled_by(size, _ => if rng.below(gap) == 0 { rng.below(1000) } else { 1 })
   total = weights.sum()
+  if total == 0 { return }  // `AliasTable.new` refuses these before it makes a set.
   heavy = HeavySet.new(weights, total)
 
   var count = 0, after_last: Size = 0
