@@ -8,7 +8,6 @@ pub module
 
 part proofs/draws
 
-import hint
 import ./columns { Column, cells_as_alias, is_exact }
 import ./packed { PackedColumns, pack }
 import ./uniform
@@ -127,15 +126,7 @@ pub fn AliasTable.index_at(self, column: Int, height: Int) -> Size {
   claim never panics
   claim terminates
 
-  @columns.quick_index_at(column, height) else @slow_index_at(column, height)
-}
-
-// Few draws need this, so it's kept out of the callers' loops.
-fn AliasTable.slow_index_at(self, column: Size, height: Int) -> Size {
-  proved require column < @size()
-
-  hint.no_inline()
-  hint.cold_path()
+  if @columns.quick_index_at(column, height) is some(index) { return index }
   @columns.unpack(@weights, @total, column).index_at(column, height)
 }
 
