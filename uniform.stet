@@ -8,10 +8,25 @@ pub fn below<E>(bound: Int, next_word: fn() -> u64 fails E) -> Int fails E {
   require bound >= 1
   claim if succeeds { 0 <= result < bound }
 
+  // The number comes from the first word that `scale` accepts, however many it rejects. The source
+  // is let off, so that it may draw from a table itself.
+  claim before read_word {
+    read_word never failed and every read_word returned word { scale(word, bound) is none }
+  } except [next_word]
+
+  claim if succeeds {
+    last read_word returned word and scale(word, bound) == result
+  } else {
+    read_word failed _
+  } except [next_word]
+
   loop {
-    if scale(next_word(), bound) is some(number) { return number }
+    if scale(read_word(next_word), bound) is some(number) { return number }
   }
 }
+
+// A claim can't name a parameter's calls, so every word has to be read through this.
+inline fn read_word<E>(next_word: fn() -> u64 fails E) -> u64 fails E { next_word() }
 
 // Lemire's method: the number is the high half of `word * bound`. That alone would give some
 // numbers one more word than others, so it returns none for those `2^64 % bound` extra words.

@@ -34,3 +34,25 @@ test "a rejected word is replaced, and no more are taken" {
   expect below(3, () => words.pop() else panic("out of words")) == 2
   expect words == [5]
 }
+
+test "there's no limit on how many words are rejected" {
+  rejected = each(1, 8, 64, 1000, 100_000)
+  var used = 0
+  number = below(3, () => {
+    used += 1
+    if used <= rejected { 0 } else { u64.max_value() }
+  })
+
+  expect number == 2 and used == rejected + 1
+}
+
+data OutOfWords { used: Int }
+
+test "a source that fails isn't asked again, and its failure is passed on" {
+  rejected = each(0, 1, 100)
+  var used = 0
+  expect below(3, () => {
+    used += 1
+    if used <= rejected { 0 } else { fail OutOfWords { used } }
+  }) fails OutOfWords { used: last } and last == rejected + 1
+}
