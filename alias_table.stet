@@ -92,16 +92,45 @@ pub fn AliasTable.size(self) -> Size { @items.size }
 // Draws an item. `below(bound)` has to return a uniform random number in `0..bound`. It's called
 // exactly twice, with `size()` and then with `total`, so a seeded generator repeats its draws.
 pub fn AliasTable.draw<T, E>(self, below: fn(Int) -> Int fails E) -> read T fails E {
-  column = below(@size())
-  height = below(@total)
+  // It asks for a column and then a height, and returns the item there. It only fails if the source
+  // does. The source is let off, so that it may draw from a table itself.
+  claim before ask(bound) {
+    ask never failed and bound == if ask never called { @size() } else { @total }
+  } except [below]
+
+  claim if succeeds {
+    ask.calls.map(call => call.result) is [some(column), some(height)]
+      and identical(result, @item_at(column, height))
+  } else {
+    ask failed _
+  } except [below]
+
+  column = ask(@size(), below)
+  height = ask(@total, below)
   @item_at(column, height)
 }
+
+// A claim can't name a parameter's calls, so every number has to be asked for through this.
+inline fn ask<E>(bound: Int, below: fn(Int) -> Int fails E) -> Int fails E { below(bound) }
 
 // Draws an item from raw bits, with no bias. `next_word` has to return 64 uniform random bits.
 //
 // This takes constant time only on average, since it rejects words that would favor some items. It
 // usually takes two words, and a source that's stuck on a rejected one makes it loop forever.
 pub fn AliasTable.draw_from_bits<T, E>(self, next_word: fn() -> u64 fails E) -> read T fails E {
+  // These say the same as `draw`'s claims, of the numbers that `uniform.below` makes.
+  claim before uniform.below(bound) {
+    uniform.below never failed
+      and bound == if uniform.below never called { @size() } else { @total }
+  } except [next_word]
+
+  claim if succeeds {
+    uniform.below.calls.map(call => call.result) is [some(column), some(height)]
+      and identical(result, @item_at(column, height))
+  } else {
+    uniform.below failed _
+  } except [next_word]
+
   @draw(bound => uniform.below(bound, next_word))
 }
 

@@ -181,6 +181,27 @@ test "draw passes on a failure of the caller's source" {
   expect numbered([1]).draw(_ => fail OutOfNumbers {}) fails OutOfNumbers {}
 }
 
+data NoNumberBelow { bound: Int }
+
+test "draw stops at the first failure, whichever number it was for" {
+  refused = each(2, 7)
+  var bounds = List<Int>()
+  expect numbered([3, 4]).draw(bound => {
+    bounds.push(bound)
+    if bound == refused { fail NoNumberBelow { bound } }
+    0
+  }) fails NoNumberBelow { bound: failed } and failed == refused
+
+  expect bounds == [2, 7].filter(bound => bound <= refused)
+}
+
+test "a source may draw from another table" {
+  table = numbered([1, 2, 4])
+  zeros = numbered([1])
+  expect table.draw(_ => zeros.draw(_ => 0)) == 0
+  expect table.draw_from_bits(() => u64.max_value() - u64(zeros.draw_from_bits(() => 0))) == 2
+}
+
 test "a number out of range panics, and doesn't skew the odds" {
   sim.allow_panics(2)
   table = numbered([1, 2])
@@ -209,6 +230,47 @@ test "draw_from_bits skips a biased word, and takes a column and then a height" 
 
   expect item == expected and used == 4
   expect table.draw_from_bits(() => fail OutOfNumbers {}) fails OutOfNumbers {}
+}
+
+// Lemire's method as it's usually written. It returns none if the words run out.
+fn plain_below(bound: Int, words: [u64], edit used: Size) -> Int? {
+  word_count = i128(u64.max_value()) + 1
+  loop {
+    product = i128(try words.get(used)) * bound
+    used += 1
+    if product % word_count >= word_count % bound { return Int(product / word_count) }
+  }
+}
+
+test "draw_from_bits agrees with the plain method, through long runs of rejections" (seed: Int) {
+  // The second total rejects a quarter of all words. Every bound here rejects 0.
+  table = numbered(each([1, 2, 4], [1 << 60, 1 << 61, 3 << 60]))
+  var rng = random.new(seed), words = List<u64>()
+  for _ in 0..20 {
+    words.grow_by(Size(rng.below(1 << rng.below(8))), 0)
+    words.push(rng.next())
+  }
+
+  var used: Size = 0, plain_used: Size = 0
+  loop {
+    item: Int? = table.draw_from_bits(() => {
+      word = words.get(used) else fail OutOfNumbers {}
+      used += 1
+      word
+    }) catch _ {
+      none
+    }
+
+    column = plain_below(table.size(), words, edit plain_used)
+    height = plain_below(table.total, words, edit plain_used)
+    expect used == plain_used
+    if column is some(x) and height is some(y) {
+      expect item == table.item_at(x, y)
+    } else {
+      expect item is none
+      return
+    }
+  }
 }
 
 // The total is 3/8 of 2^64, so `word % total` would draw the first item 3 times in 8, and not 3
