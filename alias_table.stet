@@ -87,7 +87,11 @@ pub fn AliasTable.new(take entries: List<(T, Int)>) -> AliasTable<T> fails Weigh
 }
 
 // The number of items, counting those of weight zero. It's also the number of columns.
-pub fn AliasTable.size(self) -> Size { @items.size }
+pub fn AliasTable.size(self) -> Size {
+  claim result == @weights.size
+
+  @items.size
+}
 
 // Draws an item. `below(bound)` has to return a uniform random number in `0..bound`. It's called
 // exactly twice, with `size()` and then with `total`, so a seeded generator repeats its draws.
