@@ -2,7 +2,7 @@
 // ones. Build it with `stet build bench/load.stet`, and run tmp/load.
 //
 // It prints checksums of what it drew, which no change to the package may alter, and logs how long
-// each part took.
+// each part took. test/bench_checksums.sh checks the checksums.
 import alias_table { AliasTable }
 import random { Rng }
 
