@@ -6,6 +6,8 @@
 
 part proofs/columns
 
+import ./saved_grid { is_saved_grid, is_saved_so_far }
+
 // The cells below `cut` belong to the item that has this column's index, and the rest to `alias`.
 pub data Column { cut: Int, alias: Size }
 
@@ -31,6 +33,29 @@ pub spec fn cells_as_alias(columns: [Column], total: Int, item: Int) -> Int {
 // The cells that an item is due.
 pub spec fn due(weights: [Int], item: Int) -> Int { (weights.get(item) else 0) * weights.size }
 
+// How many cells the heavy items from `start` on are due, beyond their own columns.
+pub spec fn surplus(weights: [Int], total: Int, start: Int) -> Int {
+  decreases weights.size - start
+  claim result >= 0
+  claim if result > 0 {
+    any item in start..weights.size { due(weights, item) >= total }
+  }
+
+  claim every item in start..weights.size { due(weights, item) - total <= result }
+
+  if start >= weights.size { return 0 }
+  max(due(weights, start) - total, 0) + surplus(weights, total, start + 1)
+}
+
+// How many cells the light items from `start` on leave empty in their own columns.
+pub spec fn shortfall(weights: [Int], total: Int, start: Int) -> Int {
+  decreases weights.size - start
+  claim result >= 0
+
+  if start >= weights.size { return 0 }
+  max(total - due(weights, start), 0) + shortfall(weights, total, start + 1)
+}
+
 // Returns one column for each weight.
 //
 // This is the sweeping form of Walker's method, which needs no worklists. One cursor visits the
@@ -39,6 +64,7 @@ pub spec fn due(weights: [Int], item: Int) -> Int { (weights.get(item) else 0) *
 pub fn lay_out(weights: [Int], total: Int) -> List<Column> {
   proved require total == weights.sum(), total >= 1, every weight in weights { weight >= 0 }
   claim is_exact(result, weights, total)
+  claim is_saved_grid(result, weights, total)
   claim never panics
   claim terminates
 
@@ -54,9 +80,11 @@ pub fn lay_out(weights: [Int], total: Int) -> List<Column> {
     invariant is_exact_so_far(columns, weights, total, index, donor, spare)
     invariant 0 <= spare <= due(weights, donor)
     invariant spare + surplus(weights, total, donor + 1) == shortfall(weights, total, index)
+    invariant is_saved_so_far(columns, weights, total, index, donor)
 
     cells = cells_due(weights, index)
     if cells >= total { continue }
+    proof saved_grid.light_is_saved(columns, weights, total, index, donor)
     proof top_up_light(columns, weights, total, index, donor, spare)
     columns[index] = Column { cut: Int(cells), alias: donor }
     spare -= total - cells
@@ -66,15 +94,19 @@ pub fn lay_out(weights: [Int], total: Int) -> List<Column> {
       invariant is_exact_so_far(columns, weights, total, index + 1, donor, spare)
       invariant -total <= spare <= due(weights, donor)
       invariant spare + surplus(weights, total, donor + 1) == shortfall(weights, total, index + 1)
+      invariant is_saved_so_far(columns, weights, total, index + 1, donor)
 
       next = next_heavy(weights, total, donor + 1)
       proof lights_add_no_surplus(weights, total, donor + 1, next)
-      columns[donor] = Column { cut: Int(total + spare), alias: next }
+      column = Column { cut: Int(total + spare), alias: next }
+      proof saved_grid.donor_is_saved(columns, weights, total, index + 1, donor, column)
+      columns[donor] = column
       spare += cells_due(weights, next) - total
       donor = next
     }
   }
 
+  proof saved_grid.finished_grid_is_saved(columns, weights, total, donor)
   columns
 }
 

@@ -3,29 +3,6 @@
 
 part of columns
 
-// How many cells the heavy items from `start` on are due, beyond their own columns.
-pub spec fn surplus(weights: [Int], total: Int, start: Int) -> Int {
-  decreases weights.size - start
-  claim result >= 0
-  claim if result > 0 {
-    any item in start..weights.size { due(weights, item) >= total }
-  }
-
-  claim every item in start..weights.size { due(weights, item) - total <= result }
-
-  if start >= weights.size { return 0 }
-  max(due(weights, start) - total, 0) + surplus(weights, total, start + 1)
-}
-
-// How many cells the light items from `start` on leave empty in their own columns.
-pub spec fn shortfall(weights: [Int], total: Int, start: Int) -> Int {
-  decreases weights.size - start
-  claim result >= 0
-
-  if start >= weights.size { return 0 }
-  max(total - due(weights, start), 0) + shortfall(weights, total, start + 1)
-}
-
 // The state of the sweep. The light items before `index` and the heavy ones before `donor` have all
 // their cells, the donor has all but `spare`, and the rest have only their own uncut columns.
 pub spec fn is_exact_so_far(
