@@ -10,6 +10,7 @@ part proofs/draws
 
 import ./columns { Column, cells_as_alias, is_exact }
 import ./packed { PackedColumns, pack }
+import ./saved_grid { is_saved_grid, saved_index_at }
 import ./uniform
 
 // Think of a table as a grid of `size()` columns, each `total` cells tall. Every cell holds an
@@ -26,6 +27,7 @@ pub type AliasTable<T> {
   claim @items.size == @weights.size >= 1
   claim @total == @weights.sum() >= 1
   claim @columns.is_valid(@weights, @total)
+  claim is_saved_grid(@columns.unpacked, @weights, @total)
 
 // Why a table couldn't be built. `negative_weight` holds the index of the first such entry.
 pub type WeightError = negative_weight(Size) | zero_total | total_overflows
@@ -155,6 +157,7 @@ pub fn AliasTable.item_at(self, column: Int, height: Int) -> read T {
 pub fn AliasTable.index_at(self, column: Int, height: Int) -> Size {
   require 0 <= column < @size(), 0 <= height < @total
   claim result == @columns.unpacked[column].index_at(column, height)
+  claim result == saved_index_at(@weights, @total, column, height)
   claim result < @size() and @weights[result] > 0
   claim never panics
   claim terminates

@@ -10,6 +10,7 @@ part proofs/packed
 import masks
 import ./columns { Column, cells_due, due, is_exact, lay_out }
 import ./heavy_set { HeavySet, heavy_count }
+import ./saved_grid { is_saved_grid, is_saved_so_far }
 
 // A table uses at most one of the two lists. This isn't a variant, because this way a draw's test
 // of its index also finds which list that is.
@@ -69,6 +70,7 @@ pub fn pack(weights: [Int], total: Int, max_size: Size = max_rounded_size) -> Pa
   proved require total == weights.sum(), total >= 1, every weight in weights { weight >= 0 }
   proved require max_size <= max_rounded_size
   claim result.is_valid(weights, total)
+  claim is_saved_grid(result.unpacked, weights, total)
   claim never panics
   claim terminates
 
@@ -97,6 +99,7 @@ fn sweep(weights: [Int], total: Int, heavy: HeavySet, format: Format, keeps_cuts
   proved require total == weights.sum(), total >= 1, every weight in weights { weight >= 0 }
   proved require heavy.describes(weights, total), format.fits(weights.size, total)
   claim is_exact(result.unpacked, weights, total)
+  claim is_saved_grid(result.unpacked, weights, total)
   claim format.encodes_all(result.words, result.unpacked)
   claim if keeps_cuts { has_heavy_cuts(result.cuts, result.unpacked, weights, total) }
   claim never panics
@@ -138,9 +141,11 @@ fn sweep(weights: [Int], total: Int, heavy: HeavySet, format: Format, keeps_cuts
       prove done <= index and due(weights, index) < total
       proof skip_heavy_items(plain, weights, total, done, index, donor, spare)
       proof columns.top_up_light(plain, weights, total, index, donor, spare)
+      proof saved_grid.light_is_saved(plain, weights, total, index, donor)
       cells = weights[index] * weights.size
       spec plain = plain.with_item_at(index, Column { cut: cells, alias: donor })
       spec done = index + 1
+      proof column_fits(format, weights.size, total, cells, donor)
       words[index] = format.word(cells, donor)
       spare -= total - cells
       while spare < 0 {
@@ -149,11 +154,13 @@ fn sweep(weights: [Int], total: Int, heavy: HeavySet, format: Format, keeps_cuts
         invariant if keeps_cuts { has_cuts_so_far(cuts, plain, weights, total, donor) }
         decreases weights.size - donor
 
+        proof surplus_has_a_donor(heavy, weights, total, donor + 1)
         next = heavy.next(donor + 1)
         cut = Int(total + spare)
         proof top_up_donor(plain, weights, total, done, donor, spare, next)
         proof keep_cut(cuts, plain, weights, total, donor, Column { cut, alias: next })
         spec plain = plain.with_item_at(donor, Column { cut, alias: next })
+        proof column_fits(format, weights.size, total, cut, next)
         words[donor] = format.word(cut, next)
         if keeps_cuts { cuts.push(cut) }
         spare += cells_due(weights, next) - total

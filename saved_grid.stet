@@ -9,6 +9,15 @@ part proofs/saved_grid
 
 import ./columns { Column, due, shortfall, surplus }
 
+// The index of the item in a cell.
+pub spec fn saved_index_at(weights: [Int], total: Int, column: Int, height: Int) -> Int {
+  if height < saved_cut(weights, total, column) {
+    column
+  } else {
+    saved_alias(weights, total, column)
+  }
+}
+
 // How many cells, from the bottom of an item's own column, hold that item.
 pub spec fn saved_cut(weights: [Int], total: Int, item: Int) -> Int {
   opaque

@@ -40,6 +40,11 @@ spec fn Format.fits(self, size: Int, total: Int) -> Bool {
     and total * 2 * @scale <= u64.max_value()
 }
 
+proof fn column_fits(format: Format, size: Int, total: Int, cut: Int, alias: Int) {
+  require format.fits(size, total), 0 <= cut <= total, alias < size
+  claim format.fits(alias + 1, cut)
+}
+
 spec fn Format.encodes(self, word: u32, column: Column) -> Bool {
   (word & @alias_mask) == column.alias
     and (word ^ u32.wrap(column.cut * 2 * Int(@scale) / (1 << 32))) <= @alias_mask
@@ -86,6 +91,7 @@ spec fn is_sweeping(
   spare: Int,
 ) -> Bool {
   columns.is_exact_so_far(plain, weights, total, done, donor, spare)
+    and is_saved_so_far(plain, weights, total, done, donor)
     and -total <= spare <= due(weights, donor)
     and spare + columns.surplus(weights, total, donor + 1)
       == columns.shortfall(weights, total, done)
@@ -103,12 +109,19 @@ proof fn skip_heavy_items(
   donor: Int,
   spare: Int,
 ) {
-  require is_sweeping(plain, weights, total, start, donor, spare)
-  require start <= end <= weights.size, every item in start..end { due(weights, item) >= total }
+  require is_sweeping(plain, weights, total, start, donor, spare), spare >= 0
+  require 0 <= start <= end <= weights.size,
+    every item in start..end { due(weights, item) >= total }
   claim is_sweeping(plain, weights, total, end, donor, spare)
 
   // Passing a heavy item doesn't change what the light ones still need.
   columns.heavies_add_no_shortfall(weights, total, start, end)
+  saved_grid.skipping_is_saved(plain, weights, total, start, end, donor)
+}
+
+proof fn surplus_has_a_donor(heavy: HeavySet, weights: [Int], total: Int, start: Int) {
+  require heavy.describes(weights, total), start >= 0, columns.surplus(weights, total, start) > 0
+  claim any item in start..heavy.capacity() { heavy.holds(item) }
 }
 
 proof fn top_up_donor(
@@ -123,13 +136,14 @@ proof fn top_up_donor(
   require is_sweeping(plain, weights, total, done, donor, spare),
     spare < 0,
     total <= Int.max_value()
-  require donor < next < weights.size, due(weights, next) >= total
+  require 0 <= done <= weights.size, donor < next < weights.size, due(weights, next) >= total
   require every item in donor + 1..next { due(weights, item) < total }
 
   spec after = plain.with_item_at(donor, Column { cut: total + spare, alias: next })
   claim is_sweeping(after, weights, total, done, next, spare + due(weights, next) - total)
 
   columns.lights_add_no_surplus(weights, total, donor + 1, next)
+  saved_grid.donor_is_saved(plain, weights, total, done, donor, after[donor])
 }
 
 proof fn keep_cut(
@@ -167,9 +181,12 @@ proof fn finish_sweep(
 ) {
   require is_sweeping(plain, weights, total, weights.size, donor, spare), spare >= 0
   claim is_exact(plain, weights, total)
+  claim is_saved_grid(plain, weights, total)
   claim if has_cuts_so_far(cuts, plain, weights, total, donor) {
     has_heavy_cuts(cuts, plain, weights, total)
   }
+
+  saved_grid.finished_grid_is_saved(plain, weights, total, donor)
 
   // Those items are all past the end of `cuts`.
   prove every item in donor..weights.size {

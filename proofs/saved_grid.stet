@@ -11,6 +11,8 @@ pub spec fn is_saved_so_far(
   index: Int,
   donor: Int,
 ) -> Bool {
+  opaque
+
   (every item, column in grid {
     if item < (if due(weights, item) < total { index } else { donor }) {
       is_saved_column(column, weights, total, item)
@@ -58,6 +60,26 @@ pub proof fn donor_is_saved(
   columns.lights_add_no_surplus(weights, total, donor + 1, column.alias)
   cut_of_donor(weights, total, donor, index)
   alias_of_donor(weights, total, donor, column.alias)
+}
+
+pub proof fn skipping_is_saved(
+  grid: [Column],
+  weights: [Int],
+  total: Int,
+  start: Int,
+  end: Int,
+  donor: Int,
+) {
+  require is_saved_so_far(grid, weights, total, start, donor)
+  require 0 <= start <= end <= weights.size,
+    every item in start..end { due(weights, item) >= total }
+  require surplus(weights, total, donor + 1) <= shortfall(weights, total, start)
+  decreases end - start
+  claim is_saved_so_far(grid, weights, total, end, donor)
+
+  if start < end {
+    skipping_is_saved(grid, weights, total, start + 1, end, donor)
+  }
 }
 
 proof fn surplus_never_grows(weights: [Int], total: Int, start: Int, end: Int) {
