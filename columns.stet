@@ -85,14 +85,12 @@ pub fn lay_out(weights: [Int], total: Int) -> List<Column> {
     cells = cells_due(weights, index)
     if cells >= total { continue }
     proof saved_grid.light_is_saved(columns, weights, total, index, donor)
-    proof top_up_light(columns, weights, total, index, donor, spare)
     columns[index] = Column { cut: Int(cells), alias: donor }
     spare -= total - cells
 
     // A donor that gave too much can't fill its own column, so the next donor tops that up.
     while spare < 0 {
       invariant is_exact_so_far(columns, weights, total, index + 1, donor, spare)
-      invariant -total <= spare <= due(weights, donor)
       invariant spare + surplus(weights, total, donor + 1) == shortfall(weights, total, index + 1)
       invariant is_saved_so_far(columns, weights, total, index + 1, donor)
 

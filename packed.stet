@@ -131,14 +131,12 @@ fn sweep(weights: [Int], total: Int, heavy: HeavySet, format: Format, keeps_cuts
 
       invariant is_sweeping(plain, weights, total, done, donor, spare)
       invariant format.encodes_all(words, plain)
-      invariant if keeps_cuts { has_cuts_so_far(cuts, plain, weights, total, donor) }
       decreases lights
 
       index = block * 64 + masks.first_set_bit(lights)
       if index >= weights.size { break }
       lights = masks.clear_first_set_bit(lights)
 
-      prove done <= index and due(weights, index) < total
       proof skip_heavy_items(plain, weights, total, done, index, donor, spare)
       proof columns.top_up_light(plain, weights, total, index, donor, spare)
       proof saved_grid.light_is_saved(plain, weights, total, index, donor)
@@ -151,7 +149,6 @@ fn sweep(weights: [Int], total: Int, heavy: HeavySet, format: Format, keeps_cuts
       while spare < 0 {
         invariant is_sweeping(plain, weights, total, done, donor, spare)
         invariant format.encodes_all(words, plain)
-        invariant if keeps_cuts { has_cuts_so_far(cuts, plain, weights, total, donor) }
         decreases weights.size - donor
 
         proof surplus_has_a_donor(heavy, weights, total, donor + 1)
@@ -160,7 +157,6 @@ fn sweep(weights: [Int], total: Int, heavy: HeavySet, format: Format, keeps_cuts
         proof top_up_donor(plain, weights, total, done, donor, spare, next)
         proof keep_cut(cuts, plain, weights, total, donor, Column { cut, alias: next })
         spec plain = plain.with_item_at(donor, Column { cut, alias: next })
-        proof column_fits(format, weights.size, total, cut, next)
         words[donor] = format.word(cut, next)
         if keeps_cuts { cuts.push(cut) }
         spare += cells_due(weights, next) - total

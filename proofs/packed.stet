@@ -186,12 +186,14 @@ proof fn finish_sweep(
     has_heavy_cuts(cuts, plain, weights, total)
   }
 
+  // The grid is the saved one for the same reason as in the plain sweep.
   saved_grid.finished_grid_is_saved(plain, weights, total, donor)
 
   // Those items are all past the end of `cuts`.
   prove every item in donor..weights.size {
     heavy_count(weights, total, item) >= heavy_count(weights, total, donor)
   } by {
+    // A later item has at least as many heavy items before it.
     heavy_set.count_never_falls(weights, total, donor, item)
   }
 }

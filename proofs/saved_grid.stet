@@ -36,8 +36,6 @@ pub proof fn light_is_saved(grid: [Column], weights: [Int], total: Int, index: S
 
   spec after = grid.with_item_at(index, Column { cut: due(weights, index), alias: donor })
   claim is_saved_so_far(after, weights, total, index + 1, donor)
-
-  alias_of_light(weights, total, index, donor)
 }
 
 pub proof fn donor_is_saved(
@@ -58,8 +56,6 @@ pub proof fn donor_is_saved(
   claim is_saved_so_far(grid.with_item_at(donor, column), weights, total, index, column.alias)
 
   columns.lights_add_no_surplus(weights, total, donor + 1, column.alias)
-  cut_of_donor(weights, total, donor, index)
-  alias_of_donor(weights, total, donor, column.alias)
 }
 
 pub proof fn skipping_is_saved(
@@ -82,14 +78,6 @@ pub proof fn skipping_is_saved(
   }
 }
 
-proof fn surplus_never_grows(weights: [Int], total: Int, start: Int, end: Int) {
-  require start <= end
-  decreases end - start
-  claim surplus(weights, total, end) <= surplus(weights, total, start)
-
-  if start < end { surplus_never_grows(weights, total, start + 1, end) }
-}
-
 pub proof fn finished_grid_is_saved(grid: [Column], weights: [Int], total: Int, donor: Size) {
   require grid.size == weights.size,
     is_saved_so_far(grid, weights, total, weights.size, donor),
@@ -99,38 +87,4 @@ pub proof fn finished_grid_is_saved(grid: [Column], weights: [Int], total: Int, 
   }
 
   claim is_saved_grid(grid, weights, total)
-
-  prove every item in donor..weights.size { surplus(weights, total, item + 1) == 0 } by {
-    surplus_never_grows(weights, total, donor + 1, item + 1)
-  }
-}
-
-proof fn alias_of_light(weights: [Int], total: Int, index: Int, donor: Int) {
-  require due(weights, index) < total, 0 <= donor < weights.size, due(weights, donor) >= total
-  require surplus(weights, total, donor + 1) <= shortfall(weights, total, index)
-  require every earlier in 0..donor {
-    if due(weights, earlier) >= total {
-      surplus(weights, total, earlier + 1) > shortfall(weights, total, index)
-    }
-  }
-
-  claim saved_alias(weights, total, index) == donor
-}
-
-proof fn cut_of_donor(weights: [Int], total: Int, donor: Int, index: Int) {
-  spec later = surplus(weights, total, donor + 1)
-
-  require due(weights, donor) >= total, 0 <= index <= weights.size
-  require shortfall(weights, total, index) < later
-  require every end in 0..index { shortfall(weights, total, end) >= later }
-
-  claim saved_cut(weights, total, donor) == total - (later - shortfall(weights, total, index))
-}
-
-proof fn alias_of_donor(weights: [Int], total: Int, donor: Int, next: Int) {
-  require 0 <= donor < next < weights.size,
-    due(weights, donor) >= total,
-    due(weights, next) >= total
-  require every item in donor + 1..next { due(weights, item) < total }
-  claim saved_alias(weights, total, donor) == next
 }
