@@ -1,12 +1,12 @@
 #!/bin/sh
 # Building is linear and a draw is constant. So each item and each draw should take as many
 # instructions in a table of 2^18 items as in one of 2^9. Counts don't depend on the cache or on how
-# busy the machine is, so the limit can be tight enough to catch a logarithm, which would double them.
+# busy the machine is, so the limit can be tight. Sorting the weights would make a build 110%.
 set -eu
 
 small=512
 large=262144
-max_percent=120
+max_percent=105
 
 if ! command -v valgrind > /dev/null; then
   echo "valgrind isn't installed, so only test/large.stet checks the speed" > "$SKIP_FILE"
