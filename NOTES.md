@@ -10,11 +10,12 @@
 4. My weights are refused if one is negative, or if their total is zero or overflows, and for no other reason.
 5. No weights, and no numbers within the table's ranges, crash my program.
 6. Building takes time in proportion to the number of items, and a draw takes constant time, whatever the weights are.
+7. My saved seeds give the same draws in every later version. So which numbers or words select which item never changes, even in a way that keeps the odds.
 
 ## Other rules
 - An empty list is refused as a zero total.
 - The first negative weight is reported, even if the total would also be zero or overflow.
 - An item that's listed twice stays as two entries, so its chances add up.
-- Which numbers select which item depends on the order of the entries. Saved seeds rely on it, so changing how columns are filled breaks users, even if the odds stay the same.
+- Which numbers select which item depends on the order of the entries.
 - If the caller's source of numbers or words fails, the draw fails with that same failure.
 - `draw_from_bits` has no limit on its retries, since giving up would bias it. A source that's stuck on a rejected word, as 0 usually is, makes it loop forever.

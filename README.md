@@ -27,7 +27,7 @@ The package has no randomness of its own. For draws that a seed repeats, pass `b
 The probabilities are exact if your numbers are uniform and independent, so don't make them with `%`. A number outside its range is a bug in the caller, and panics. A draw borrows its item from the table, and copies nothing.
 
 ## How it works
-Picture a grid with one column for each item, each as tall as the total weight. An item of weight `w` gets exactly `w * size()` cells, and no column holds more than two items, so a draw is one comparison. columns.stet is the plain way to fill the grid, and packed.stet fills the same grid faster and in less room.
+Picture a grid with one column for each item, each as tall as the total weight. An item of weight `w` gets exactly `w * size()` cells, and no column holds more than two items, so a draw is one comparison. saved_grid.stet says which item belongs in each cell, columns.stet is the plain way to fill the grid, and packed.stet fills the same grid faster and in less room.
 
 | Table | Bytes for each item, beside the item itself |
 |-|-|
@@ -39,14 +39,24 @@ A draw from a large table, or from one of many small ones, mostly waits for memo
 
 ## What's proved
 - Running through every column and height selects each item exactly `weight * size()` times (`draws_are_exact`), and an item of weight zero is never selected.
+- Each cell holds the item that saved_grid.stet says, which depends only on the weights and their order. That goes for tables of every size, packed or not, so the code can't move an item unless that definition changes too.
 - `new` fails exactly when a weight is negative, or the total is zero or overflows, and says which. Otherwise the table has the items and weights that it was given.
-- `new` always ends and never panics, and the same goes for `item_at` and `index_at` with numbers in range. Running out of memory isn't covered.
-- When `draw_from_bits` scales a word to a range, every number in it comes from the same count of words (`scale_is_unbiased`).
+- `draw` asks for a number below `size()` and then one below `total`, and returns the item in that cell.
+- `draw_from_bits` makes each of those numbers from the first word that it doesn't reject, and never gives up. Every number in a range comes from the same count of words (`scale_is_unbiased`).
+- A draw fails only if your source does, and then it doesn't ask again.
+- `new` always ends and never panics, and the same goes for `item_at`, `index_at` and `draw` with numbers in range. `draw_from_bits` doesn't panic on any words.
 
-The proofs about a table are checked for items of type Int, and some for Text too. The code never looks inside an item. The compiler keeps a table from changing, since other code can't write its fields and no method edits it.
+### Where the proofs stop
+- They count cells and words. The odds follow if your source is uniform and independent, which nothing here can check.
+- They're checked for items of type Int, and some for Text too. The code never looks inside an item.
+- The draws' claims are about the helpers that call your source. That nothing goes round those helpers or changes a number on its way, and that a draw doesn't panic, is proved for sources that give out the items of any list (proved.stet). What your own source does isn't covered.
+- `draw_from_bits` isn't proved to end, since a source can give rejected words forever.
+- They say nothing about time, or about running out of memory.
+
+The compiler keeps a table from changing, since other code can't write its fields and no method edits it. A number's range is checked at run time, on every call.
 
 ## What's only tested
-- That `draw` and `draw_from_bits` ask for the right ranges and pass the numbers on, and that `draw_from_bits` tries again after a rejected word.
-- That the packed grid has each item in the same cells as the plain one, so that saved seeds give the same draws. Each grid is proved exact by itself.
+- That saved seeds give the same draws as in earlier versions. tests/saved_seeds.tests has hashes of 216 tables' grids and draws, and test/bench_checksums.sh has the benchmark's checksums. Both were recorded before the package was tuned.
+- That building is linear and a draw is constant. test/instructions.sh checks that an item or a draw takes at most 5% more instructions in a table of 2^18 items than in one of 2^9, for six shapes of weights. It needs valgrind, and is skipped without it. test/large.stet checks that tables of a million items, and two of 16 million, are at most 50 times as slow for each item or draw as tables of 1,000. Only that looser check reaches a table that's too large to pack.
+- That a draw's failure is the very one that your source gave.
 - Items that are borrowed or can't be copied, and the errors' messages.
-- That building is linear and a draw is constant. test/large.stet builds and draws from tables of a million items, and two of 16 million, and prints the times.
