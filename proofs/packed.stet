@@ -1,5 +1,8 @@
 // Why packed columns are exact. The proof follows the plain columns that the sweep's words stand
 // for, and those are exact for the same reason as in proofs/columns.stet.
+//
+// These spec functions avoid calling ordinary code, even `u64.max_value()`. A user's project can't
+// assume that such a call returns, and then can't rule out panics. test/importer.sh checks that.
 
 part of packed
 
@@ -10,7 +13,7 @@ pub spec fn PackedColumns.is_valid(self, weights: [Int], total: Int) -> Bool {
   rest = @rest
     else return @small.size == weights.size
       and @rounded.size == 0
-      and every index, word in @small { small_column(word) == @unpacked[index] }
+      and every index, word in @small { is_small_word(word, @unpacked[index]) }
 
   @small.size == 0 and match rest.value {
     :heavy_cuts(HeavyCuts { heavy, cuts }) => {
@@ -27,17 +30,21 @@ pub spec fn PackedColumns.is_valid(self, weights: [Int], total: Int) -> Bool {
 spec fn PackedColumns.has_words_of_columns(self) -> Bool {
   every index, column in @unpacked {
     column.cut >= 0
-      and (index >= @small.size or small_column(@small[index]) == column)
+      and (index >= @small.size or is_small_word(@small[index], column))
       and (index >= @rounded.size
         or @format.fits(1, column.cut) and @format.encodes(@rounded[index], column))
   }
+}
+
+spec fn is_small_word(word: u32, column: Column) -> Bool {
+  column.cut == word >> 9 and column.alias == (word & 255)
 }
 
 // Every alias fits under the mask, and no distance up a column overflows when it's scaled.
 spec fn Format.fits(self, size: Int, total: Int) -> Bool {
   (@alias_mask & (@alias_mask +% 1)) == 0
     and size - 1 <= @alias_mask
-    and total * 2 * @scale <= u64.max_value()
+    and total * 2 * @scale < 1 << 64
 }
 
 proof fn column_fits(format: Format, size: Int, total: Int, cut: Int, alias: Int) {
