@@ -7,6 +7,10 @@
 
 part proofs/packed
 
+// Each function here and in the imports rules out its own panics, whoever calls it. A user's proof
+// needs that to know that a draw returns.
+must not panic
+
 import masks
 import ./columns { Column, cells_due, due, is_exact, lay_out }
 import ./heavy_set { HeavySet, heavy_count }
