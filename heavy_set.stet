@@ -50,12 +50,14 @@ inline fn at_least(row: [Int], least: Int) -> u64 {
 }
 
 pub fn HeavySet.has(self, index: Size) -> Bool {
+  proved require index < @capacity()
   claim result == @holds(index)
 
   ((@blocks[index / 64].heavy >> (index % 64)) & 1) == 1
 }
 
 pub fn HeavySet.count_before(self, index: Size) -> Size {
+  proved require index < @capacity()
   claim result == @rank(index)
 
   Block { heavy, before } = @blocks[index / 64]

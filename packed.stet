@@ -54,7 +54,11 @@ fn Format.new(size: Size, total: Int) -> Format {
 
 // Scales a distance up a column to 32 bits. It's in half cells, because a cut is between two cells
 // and a height is the middle of one. So the two only tie if rounding makes them.
-fn Format.level(self, half_cells: u64) -> u32 { u32((half_cells * @scale) >> 32) }
+fn Format.level(self, half_cells: u64) -> u32 {
+  proved require Int(half_cells) * @scale < 1 << 64
+
+  u32((half_cells * @scale) >> 32)
+}
 
 fn Format.word(self, cut: Int, alias: Size) -> u32 {
   proved require cut >= 0, @fits(alias + 1, cut)
@@ -180,7 +184,7 @@ fn sweep(weights: [Int], total: Int, heavy: HeavySet, format: Format, keeps_cuts
 // Returns the index of the item in a cell, or none if no word can tell.
 pub fn PackedColumns.quick_index_at(self, column: Size, height: Int) -> Size? {
   require height >= 0
-  proved require @has_words_of_columns(), column < @unpacked.size
+  proved require @has_words_of_columns(), column < @unpacked.size, @can_scale(height)
   claim if result is some(index) { index == @unpacked[column].index_at(column, height) }
 
   if @small.get(column) is some(word) { return small_column(word).index_at(column, height) }

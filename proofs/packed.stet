@@ -40,6 +40,11 @@ spec fn is_small_word(word: u32, column: Column) -> Bool {
   column.cut == word >> 9 and column.alias == (word & 255)
 }
 
+// A height doesn't overflow when it's scaled to compare it with a rounded word.
+spec fn PackedColumns.can_scale(self, height: Int) -> Bool {
+  @rounded.size == 0 or @format.fits(1, height + 1)
+}
+
 // Every alias fits under the mask, and no distance up a column overflows when it's scaled.
 spec fn Format.fits(self, size: Int, total: Int) -> Bool {
   (@alias_mask & (@alias_mask +% 1)) == 0
