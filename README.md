@@ -43,13 +43,13 @@ A draw from a large table, or from one of many small ones, mostly waits for memo
 - `new` fails exactly when a weight is negative, or the total is zero or overflows, and says which. Otherwise the table has the items and weights that it was given.
 - `draw` asks for a number below `size()` and then one below `total`, and returns the item in that cell.
 - `draw_from_bits` makes each of those numbers from the first word that it doesn't reject, and never gives up. Every number in a range comes from the same count of words (`scale_is_unbiased`).
-- A draw fails only if your source does, and then it doesn't ask again.
+- A draw fails only if your source does. It passes on that very failure, and doesn't ask again.
 - `new` always ends and never panics, and the same goes for `item_at`, `index_at` and `draw` with numbers in range. `draw_from_bits` doesn't panic on any words.
 
 ### Where the proofs stop
 - They count cells and words. The odds follow if your source is uniform and independent, which nothing here can check.
 - They're checked for items of type Int, and some for Text too. The code never looks inside an item.
-- The draws' claims are about the helpers that call your source. That nothing goes round those helpers or changes a number on its way, and that a draw doesn't panic, is proved for sources that give out the items of any list (proved.stet). What your own source does isn't covered.
+- The draws' claims are about the helpers that call your source. That nothing goes round those helpers or changes a number or a failure on its way, and that a draw doesn't panic, is proved for sources that give out the items of any list (proved.stet). What your own source does isn't covered.
 - `draw_from_bits` isn't proved to end, since a source can give rejected words forever.
 - They say nothing about time, or about running out of memory.
 
@@ -58,5 +58,4 @@ The compiler keeps a table from changing, since other code can't write its field
 ## What's only tested
 - That saved seeds give the same draws as in earlier versions. tests/saved_seeds.tests has hashes of 216 tables' grids and draws, and test/bench_checksums.sh has the benchmark's checksums. Both were recorded before the package was tuned.
 - That building is linear and a draw is constant. test/instructions.sh checks that an item or a draw takes at most 5% more instructions in a table of 2^18 items than in one of 2^9, for six shapes of weights. It needs valgrind, and is skipped without it. test/large.stet checks that tables of a million items, and two of 16 million, are at most 50 times as slow for each item or draw as tables of 1,000. Only that looser check reaches a table that's too large to pack.
-- That a draw's failure is the very one that your source gave.
 - Items that are borrowed or can't be copied, and the errors' messages.

@@ -6,7 +6,8 @@
 import ./alias_table { AliasTable }
 import ./uniform
 
-pub data RanOut {}
+// `call` tells one failure from another. The first call of a source is number 1.
+pub data RanOut { call: Size }
 
 // `bounds` gets the bound of each number that's asked for.
 pub fn draw_from_numbers(table: AliasTable<Int>, numbers: [Int], edit bounds: List<Int>) -> Int
@@ -18,7 +19,7 @@ pub fn draw_from_numbers(table: AliasTable<Int>, numbers: [Int], edit bounds: Li
   claim if numbers.size >= 2 {
     succeeds and result == table.item_at(numbers[0], numbers[1])
   } else {
-    fails
+    fails RanOut { call } and call == bounds.size
   }
 
   claim never panics
@@ -26,7 +27,7 @@ pub fn draw_from_numbers(table: AliasTable<Int>, numbers: [Int], edit bounds: Li
 
   table.draw(bound => {
     bounds.push(bound)
-    numbers.get(bounds.size - 1) else fail RanOut {}
+    numbers.get(bounds.size - 1) else fail RanOut { call: bounds.size }
   })
 }
 
@@ -42,12 +43,14 @@ pub fn draw_from_words(table: AliasTable<Int>, words: [u64], edit asked: Size) -
   claim if succeeds {
     uniform.below.calls.map(call => call.result) is [some(column), some(height)]
       and result == table.item_at(column, height)
+  } else {
+    fails RanOut { call } and call == asked
   }
 
   claim never panics
 
   table.draw_from_bits(() => {
     asked += 1
-    words.get(asked - 1) else fail RanOut {}
+    words.get(asked - 1) else fail RanOut { call: asked }
   })
 }
