@@ -203,10 +203,15 @@ test "a source may draw from another table" {
 }
 
 test "a number out of range panics, and doesn't skew the odds" {
-  sim.allow_panics(2)
+  sim.allow_panics(4)
   table = numbered([1, 2])
   (column, height) = each((-1, 0), (2, 0), (0, -1), (0, 3))
   expect tasks.isolated(() => table.index_at(column, height)) fails tasks.StopReport {
+    reason: :panic,
+    ..,
+  }
+
+  expect tasks.isolated(() => copy table.item_at(column, height)) fails tasks.StopReport {
     reason: :panic,
     ..,
   }
@@ -215,6 +220,11 @@ test "a number out of range panics, and doesn't skew the odds" {
     reason: :panic,
     ..,
   }
+
+  // Here just one of the two numbers is out of range.
+  expect tasks.isolated(() => {
+    copy table.draw(bound => if bound == table.size() { column } else { height })
+  }) fails tasks.StopReport { reason: :panic, .. }
 }
 
 test "draw_from_bits skips a biased word, and takes a column and then a height" {
