@@ -107,6 +107,9 @@ fn main() {
 
   for shape in Shape.all { compare_with_small(shape, size) }
 
-  // These are the largest table whose columns are packed, and the smallest whose columns aren't.
-  for edge in [1 << 24, (1 << 24) + 1] { compare_with_small(:scattered, edge) }
+  // This is the largest table whose columns are packed. Larger ones are built by other code, so
+  // every shape is tried again.
+  most_packed = 1 << 24
+  compare_with_small(:scattered, most_packed)
+  for shape in Shape.all { compare_with_small(shape, most_packed + 1) }
 }
