@@ -2,6 +2,8 @@
 
 ## Open questions
 - **Which weights "would overflow"?** We refuse only those whose total doesn't fit in an Int, so a total of 2^63 - 1 is accepted however many items there are. The total times the number of items needn't fit.
+- **Should `draw_from_bits` give up on a stuck source?** Today it loops forever. It could panic after, say, 128 rejected words in a row. That wouldn't bias the draws that return, and a good source would practically never get there. But it could no longer be proved not to panic.
+- **Should `draw_from_bits` refuse a 32-bit generator?** Today a u32 is silently widened, and nearly every draw then gives the same item. Only the README warns of that. Taking a type of its own in place of u64 would stop it, but every caller would have to change.
 
 ## Rules that must always hold
 1. If I run through every pair of numbers that a table takes, each item comes up exactly in proportion to its weight.
@@ -18,4 +20,4 @@
 - An item that's listed twice stays as two entries, so its chances add up.
 - Which numbers select which item depends on the order of the entries.
 - If the caller's source of numbers or words fails, the draw fails with that same failure.
-- `draw_from_bits` has no limit on its retries, since giving up would bias it. A source that's stuck on a rejected word, as 0 usually is, makes it loop forever.
+- `draw_from_bits` has no limit on its retries. A source that's stuck on a rejected word, as 0 usually is, makes it loop forever.

@@ -24,7 +24,9 @@ The package has no randomness of its own. For draws that a seed repeats, pass `b
 | `size()`, `total` | The number of items and the sum of their weights, which are the two ranges. |
 | `items`, `weights` | What the table was built from, in order. Both are read-only. |
 
-The probabilities are exact if your numbers are uniform and independent, so don't make them with `%`. A number outside its range is a bug in the caller, and panics. A draw borrows its item from the table, and copies nothing.
+The probabilities are exact if your numbers are uniform and independent, so don't make them with `%`. Each word for `draw_from_bits` needs all 64 bits to be random. A 32-bit generator compiles, since a u32 is widened, but then nearly every draw gives the same item.
+
+A number outside its range is a bug in the caller, and panics. A draw borrows its item from the table, and copies nothing.
 
 ## How it works
 Picture a grid with one column for each item, each as tall as the total weight. An item of weight `w` gets exactly `w * size()` cells, and no column holds more than two items, so a draw is one comparison. saved_grid.stet says which item belongs in each cell, columns.stet is the plain way to fill the grid, and packed.stet fills the same grid faster and in less room.
@@ -48,7 +50,7 @@ A draw from a large table, or from one of many small ones, mostly waits for memo
 
 ### Where the proofs stop
 - They count cells and words. The odds follow if your source is uniform and independent, which nothing here can check.
-- They're checked for items of type Int, and some for Text too. The code never looks inside an item.
+- They're checked for items of type Int, and some for Text too. The code never looks inside an item. Your own project can prove them for its items: say `must not panic`, or call `draws_are_exact` in a proof, as test/importer.sh does.
 - The draws' claims are about the helpers that call your source. That nothing goes round those helpers or changes a number or a failure on its way, and that a draw doesn't panic, is proved for sources that give out the items of any list (proved.stet). What your own source does isn't covered.
 - `draw_from_bits` isn't proved to end, since a source can give rejected words forever.
 - They say nothing about time, or about running out of memory.
