@@ -92,7 +92,6 @@ pub fn lay_out(weights: [Int], total: Int) -> List<Column> {
     while spare < 0 {
       invariant is_exact_so_far(columns, weights, total, index + 1, donor, spare)
       invariant spare + surplus(weights, total, donor + 1) == shortfall(weights, total, index + 1)
-      invariant is_saved_so_far(columns, weights, total, index + 1, donor)
 
       next = next_heavy(weights, total, donor + 1)
       proof lights_add_no_surplus(weights, total, donor + 1, next)

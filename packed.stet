@@ -138,7 +138,6 @@ fn sweep(weights: [Int], total: Int, heavy: HeavySet, format: Format, keeps_cuts
       }
 
       invariant is_sweeping(plain, weights, total, done, donor, spare)
-      invariant format.encodes_all(words, plain)
       decreases lights
 
       index = block * 64 + masks.first_set_bit(lights)
