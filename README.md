@@ -50,7 +50,7 @@ A draw from a large table, or from one of many small ones, mostly waits for memo
 
 ### Where the proofs stop
 - They count cells and words. The odds follow if your source is uniform and independent, which nothing here can check.
-- They're checked for items of type Int, and some for Text too. The code never looks inside an item. Your own project can prove them for its items: say `must not panic`, or call `draws_are_exact` in a proof, as test/importer.sh does.
+- They're checked for items of type Int, and some for Text too. The code never looks inside an item. For its own items, your project can prove that nothing panics, with `must not panic`, and that the odds are exact, with `draws_are_exact`. test/importer.sh does both.
 - The draws' claims are about the helpers that call your source. That nothing goes round those helpers or changes a number or a failure on its way, and that a draw doesn't panic, is proved for sources that give out the items of any list (proved.stet). What your own source does isn't covered.
 - `draw_from_bits` isn't proved to end, since a source can give rejected words forever.
 - They say nothing about time, or about running out of memory.
