@@ -16,11 +16,19 @@ compiles() {
 import local/alias_table { AliasTable }
 import random
 
+type Odd = $1 where it % 2 == 1
+data Generator { next: fn() -> $1 }
+data RanOut {}
+
 fn next(edit rng: random.Rng) -> $1 { $1.wrap(rng.next()) }
+fn one() -> $1 { 1 }
+fn odd() -> Odd { 1 }
+fn first(values: [$1]) -> read $1 { values[0] }
 
 fn main() {
   loot = AliasTable<Text>.new([("crown", 1), ("coin", 999)])
-  var rng = random.new(1)
+  var rng = random.new(1), values: List<$1> = [1, 2]
+  generator = Generator { next: one }
   Console.print(loot.draw_from_bits($2))
 }
 END
@@ -28,18 +36,31 @@ END
 }
 
 status=0
-source='() => next(edit rng)'
+for source in \
+  '() => next(edit rng)' \
+  '() => values.pop() else fail RanOut {}' \
+  '() => values.pop() else 1' \
+  '() => { return next(edit rng) }' \
+  '() => first(values)' \
+  '() => odd()' \
+  '() => Box.of(one())' \
+  '() => Frozen.of(one())' \
+  'one' \
+  'generator.next'
+do
+  # Only the type differs between the programs, so nothing else can be why one is refused.
+  if ! compiles u64 "$source"; then
+    echo "This should compile with u64: $source"
+    cat "$folder/log"
+    status=1
+  fi
 
-# Only the type differs between the programs, so nothing else can be why one is refused.
-if ! compiles u64 "$source"; then
-  echo "This should compile with u64: $source"
-  cat "$folder/log"
-  status=1
-fi
-
-if compiles u32 "$source"; then
-  echo "This shouldn't compile with u32: $source"
-  status=1
-fi
+  for narrow in u32 u16 u8; do
+    if compiles $narrow "$source"; then
+      echo "This shouldn't compile with $narrow: $source"
+      status=1
+    fi
+  done
+done
 
 exit $status
