@@ -119,11 +119,36 @@ pub fn AliasTable.draw<T, E>(self, below: fn(Int) -> Int fails E) -> read T fail
 // A claim can't name a parameter's calls, so every number has to be asked for through this.
 inline fn ask<E>(bound: Int, below: fn(Int) -> Int fails E) -> Int fails E { below(bound) }
 
-// Draws an item from raw bits, with no bias. `next_word` has to return 64 uniform random bits.
+// A u64, and nothing narrower. A parameter of plain u64 would also accept a u32, a u16 or a u8, and
+// fill its high bits with zeros. To use a 32-bit generator, join two of its values into each word.
+pub trait Word64 { word(self) -> u64 }
+
+u64 is Word64 {
+  fn word(self) -> u64 { self }
+}
+
+Box<W: Word64> is Word64 {
+  fn word(self) -> u64 { W.word(self) }
+}
+
+Frozen<W: Word64 + Owned> is Word64 {
+  fn word(self) -> u64 { W.word(self) }
+}
+
+// Draws an item from raw bits, with no bias. `next_word` has to return a u64 of 64 uniform random
+// bits, and a source of a narrower type doesn't compile.
 //
 // This takes constant time only on average, since it rejects words that would favor some items. It
-// usually takes two words, and a source that's stuck on a rejected one makes it loop forever.
-pub fn AliasTable.draw_from_bits<T, E>(self, next_word: fn() -> u64 fails E) -> read T fails E {
+// usually takes two words, and a source that's stuck on a rejected one makes it loop forever. For a
+// limit, have the source fail after so many words.
+pub inline fn AliasTable.draw_from_bits<T, E>(self, next_word: fn() -> any Word64 fails E) -> read T
+    fails E {
+  @draw_from_u64s(() => next_word().word())
+}
+
+// These claims can't go on `draw_from_bits`, since `stet add` doesn't follow a claim about calls
+// through a trait's member. That function is inline so that its callers' proofs still get them.
+fn AliasTable.draw_from_u64s<T, E>(self, next_word: fn() -> u64 fails E) -> read T fails E {
   // These say the same as `draw`'s claims, of the numbers that `uniform.below` makes.
   claim before uniform.below(bound) {
     uniform.below never failed

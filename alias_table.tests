@@ -199,7 +199,7 @@ test "a source may draw from another table" {
   table = numbered([1, 2, 4])
   zeros = numbered([1])
   expect table.draw(_ => zeros.draw(_ => 0)) == 0
-  expect table.draw_from_bits(() => u64.max_value() - u64(zeros.draw_from_bits(() => 0))) == 2
+  expect table.draw_from_bits(() => u64.max_value() - u64(zeros.draw_from_bits(() => u64(0)))) == 2
 }
 
 test "a number out of range panics, and doesn't skew the odds" {
@@ -227,6 +227,8 @@ test "a number out of range panics, and doesn't skew the odds" {
   }) fails tasks.StopReport { reason: :panic, .. }
 }
 
+fn no_word() -> u64 { fail OutOfNumbers {} }
+
 test "draw_from_bits skips a biased word, and takes a column and then a height" {
   // Column 0 has item 0 at heights 0 to 2, and item 2 above. Bounds 3 and 7 both reject word 0.
   table = numbered([1, 2, 4])
@@ -239,7 +241,7 @@ test "draw_from_bits skips a biased word, and takes a column and then a height" 
   })
 
   expect item == expected and used == 4
-  expect table.draw_from_bits(() => fail OutOfNumbers {}) fails OutOfNumbers {}
+  expect table.draw_from_bits(no_word) fails OutOfNumbers {}
 }
 
 // Lemire's method as it's usually written. It returns none if the words run out.
