@@ -148,6 +148,11 @@ test "bad weights are refused" {
   expect numbered([most, most, -1]) fails :negative_weight(2)
 }
 
+test "weights overflow only when their total is above 2^63 - 1" {
+  expect numbered([Int.max_value() - 1, 1, 0]).total == Int.max_value()
+  expect numbered([Int.max_value() - 1, 1, 1]) fails :total_overflows
+}
+
 test "a refusal says what's wrong" {
   expect "{WeightError.negative_weight(3)}" == "the weight at index 3 is negative"
   expect "{WeightError.zero_total}" == "no item has a weight above zero"
@@ -242,6 +247,53 @@ test "draw_from_bits skips a biased word, and takes a column and then a height" 
 
   expect item == expected and used == 4
   expect table.draw_from_bits(no_word) fails OutOfNumbers {}
+}
+
+fn rare_crown() -> AliasTable<Text> { AliasTable.new([("crown", 1), ("coin", 999)]) }
+
+test "a u64 that would fit in 32 bits is a good word" {
+  loot = rare_crown()
+  var used = 0
+  item = loot.draw_from_bits(() => {
+    used += 1
+    u64(4294967295)
+  })
+
+  expect item == "crown" and used == 2
+}
+
+test "32-bit values can be joined in pairs" {
+  loot = rare_crown()
+  halves: List<u32> = [0, 1, 4294967295, 4294967295]
+  var used = 0
+  item = loot.draw_from_bits(() => {
+    used += 2
+    (u64(halves[used - 2]) << 32) | u64(halves[used - 1])
+  })
+
+  expect item == "coin" and used == 4
+}
+
+test "draw_from_bits doesn't give up on a source that's stuck for a while" {
+  loot = rare_crown()
+  var used = 0
+  item = loot.draw_from_bits(() => {
+    used += 1
+    u64(if used <= 1000 { 0 } else { 1 })
+  })
+
+  expect item == "crown" and used == 1001
+}
+
+test "a stuck source can set its own limit by failing" {
+  loot = rare_crown()
+  var used = 0
+  expect loot.draw_from_bits(() => {
+    used += 1
+    if used <= 128 { u64(0) } else { fail OutOfNumbers {} }
+  }) fails OutOfNumbers {}
+
+  expect used == 129
 }
 
 // Lemire's method as it's usually written. It returns none if the words run out.
