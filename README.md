@@ -20,13 +20,44 @@ The package has no randomness of its own. For draws that a seed repeats, pass `b
 | `draw(below)` | Calls `below(size())` and then `below(total)`, and returns the item that those numbers select. |
 | `item_at(column, height)` | Returns the item for two numbers that you already have, with `0 <= column < size()` and `0 <= height < total`. |
 | `index_at(column, height)` | Returns that item's index in `items`. |
-| `draw_from_bits(next_word)` | Draws from a source of random u64s, such as `() => rng.next()`. It rejects the words that would cause bias, so its time is constant only on average. |
+| `draw_from_bits(next_word)` | Draws from a source of random u64s, such as `() => rng.next()`. It rejects the words that would cause bias, so its time is constant only on average. It never gives up on a source that's stuck on such a word. If you want a limit, make the source fail after so many words. |
 | `size()`, `total` | The number of items and the sum of their weights, which are the two ranges. |
 | `items`, `weights` | What the table was built from, in order. Both are read-only. |
 
-The probabilities are exact if your numbers are uniform and independent, so don't make them with `%`. Each word for `draw_from_bits` needs all 64 bits to be random. A 32-bit generator compiles, since a u32 is widened, but then nearly every draw gives the same item.
+The probabilities are exact if your numbers are uniform and independent, so don't make them with `%`. Each word for `draw_from_bits` needs all 64 bits to be random.
 
 A number outside its range is a bug in the caller, and panics. A draw borrows its item from the table, and copies nothing.
+
+## With a 32-bit generator
+A program that gives `draw_from_bits` a source of u32s, u16s or u8s doesn't compile, and stet says that the type doesn't meet the trait `Word64`. Join two 32-bit values into each word:
+
+```stet
+import local/alias_table { AliasTable }
+import random { Rng }
+
+// This stands in for your own generator.
+fn next32(edit rng: Rng) -> u32 { u32.wrap(rng.next()) }
+
+fn next64(edit rng: Rng) -> u64 {
+  high = next32(edit rng)
+  low = next32(edit rng)
+  (u64(high) << 32) | u64(low)
+}
+
+fn main() {
+  loot = AliasTable<Text>.new([("crown", 1), ("coin", 999)])
+  var rng = random.new(1), crowns = 0
+  for _ in 0..100_000 {
+    if loot.draw_from_bits(() => next64(edit rng)) == "crown" { crowns += 1 }
+  }
+
+  Console.print("{crowns} crowns")  // This is about 100.
+}
+```
+
+The check goes by the type alone, so **it can't catch a narrow value that your own code converts to u64.** `() => u64(next32(edit rng))` compiles, and here it would draw a crown every time. Stet also converts without being asked, as when a function or a parameter of yours is declared to return u64. So if you pass a source through a function of your own, import `Word64` and declare the source as `fn() -> any Word64`, which keeps the check.
+
+A source has to say that its values are u64s. Write `() => u64(0)` and not `() => 0`, and make a source that only ever fails a function that's declared `-> u64`.
 
 ## How it works
 Picture a grid with one column for each item, each as tall as the total weight. An item of weight `w` gets exactly `w * size()` cells, and no column holds more than two items, so a draw is one comparison. saved_grid.stet says which item belongs in each cell, columns.stet is the plain way to fill the grid, and packed.stet fills the same grid faster and in less room.
@@ -60,4 +91,5 @@ The compiler keeps a table from changing, since other code can't write its field
 ## What's only tested
 - That saved seeds give the same draws as in earlier versions. tests/saved_seeds.tests has hashes of 216 tables' grids and draws, and test/bench_checksums.sh has the benchmark's checksums. Both were recorded before the package was tuned.
 - That building is linear and a draw is constant. test/instructions.sh checks that an item or a draw takes at most 5% more instructions in a table of 2^18 items than in one of 2^9, for six shapes of weights. It needs valgrind, and is skipped without it. test/large.stet checks that tables of a million items, and some of 16 million, are at most 50 times as slow for each item or draw as tables of 1,000. Only that looser check, with five shapes of weights, reaches tables that are too large to pack.
+- That a narrow source doesn't compile. test/narrow_sources.sh tries u32, u16 and u8 in ten forms of source, from a project that adds the package, and runs the 32-bit example above.
 - Items that are borrowed or can't be copied, and the errors' messages.

@@ -63,4 +63,10 @@ do
   done
 done
 
+# The README's example, which joins 32-bit values, should draw about 100 crowns.
+sed -n '/^## With a 32-bit generator/,/^```$/p' "$package/README.md" | sed '1,/^```stet/d; $d' \
+  > src/main.stet
+stet run > "$folder/crowns"
+echo "111 crowns" | diff - "$folder/crowns"
+
 exit $status
