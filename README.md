@@ -92,4 +92,4 @@ The compiler keeps a table from changing, since other code can't write its field
 - That saved seeds give the same draws as in earlier versions. tests/saved_seeds.tests has hashes of 216 tables' grids and draws, and test/bench_checksums.sh has the benchmark's checksums. Both were recorded before the package was tuned.
 - That building is linear and a draw is constant. test/instructions.sh checks that an item or a draw takes at most 5% more instructions in a table of 2^18 items than in one of 2^9, for six shapes of weights. It needs valgrind, and is skipped without it. test/large.stet checks that tables of a million items, and some of 16 million, are at most 50 times as slow for each item or draw as tables of 1,000. Only that looser check, with five shapes of weights, reaches tables that are too large to pack.
 - That a narrow source doesn't compile. test/narrow_sources.sh tries u32, u16 and u8 in ten forms of source, from a project that adds the package, and runs the 32-bit example above.
-- Items that are borrowed or can't be copied, and the errors' messages.
+- Items that are borrowed or can't be copied, words that come in a Box or a Frozen, and the errors' messages.

@@ -262,6 +262,14 @@ test "a u64 that would fit in 32 bits is a good word" {
   expect item == "crown" and used == 2
 }
 
+test "a boxed or frozen word draws what a plain one does" (seed: Int) {
+  table = numbered([1, 3, 0, 4, 2])
+  var plain = random.new(seed), boxed = random.new(seed), frozen = random.new(seed)
+  item = table.draw_from_bits(() => plain.next())
+  expect table.draw_from_bits(() => Box.of(boxed.next())) == item
+  expect table.draw_from_bits(() => Frozen.of(frozen.next())) == item
+}
+
 test "32-bit values can be joined in pairs" {
   loot = rare_crown()
   halves: List<u32> = [0, 1, 4294967295, 4294967295]
