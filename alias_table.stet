@@ -10,6 +10,7 @@ part proofs/draws
 
 import ./columns { Column, cells_as_alias, is_exact }
 import ./packed { PackedColumns, pack }
+import ./running_sums { RunningSums }
 import ./saved_grid { is_saved_grid, saved_index_at }
 import ./uniform
 
@@ -21,8 +22,9 @@ pub type AliasTable<T> {
   // The sum of the weights, which is at least 1.
   pub readonly total: Int,
   columns: PackedColumns,
-  // This is last so that the fields that a draw reads are side by side in memory.
+  // These are last so that the fields that a draw reads are side by side in memory.
   pub readonly weights: List<Int>,
+  sums: RunningSums,
 }
   claim @items.size == @weights.size >= 1
   claim @total == @weights.sum() >= 1
@@ -63,21 +65,19 @@ pub fn AliasTable.new(take entries: List<(T, Int)>) -> AliasTable<T> fails Weigh
   claim terminates
 
   // This is one pass, since a long list of entries doesn't fit in the cache.
-  var items = List<T>(), weights = List<Int>(), sum: i128 = 0, least = 0
+  var items = List<T>(), weights = List<Int>(), sum: i128 = 0, sums = RunningSums.new(entries.size)
   items.reserve_exact(entries.size)
   weights.reserve_exact(entries.size)
   for at, (item, weight) in take entries {
     invariant identical(items, (old entries)[..at].map(entry => entry.0)) and weights == given[..at]
-    invariant (least < 0) == weights.any(other => other < 0)
+    invariant every earlier in weights { earlier >= 0 }
+    invariant sums.positive_count <= at
 
+    if weight < 0 { fail :negative_weight(at) }
     items.push(item)
     weights.push(weight)
     sum += weight
-    least = min(least, weight)
-  }
-
-  if least < 0 and weights.find_where(weight => weight < 0) is some(index) {
-    fail :negative_weight(index)
+    sums.record(at, weight, sum)
   }
 
   if sum > Int.max_value() { fail :total_overflows }
@@ -85,7 +85,7 @@ pub fn AliasTable.new(take entries: List<(T, Int)>) -> AliasTable<T> fails Weigh
 
   total = Int(sum)
   columns = pack(weights, total)
-  AliasTable { items, weights, total, columns }
+  AliasTable { items, weights, total, columns, sums }
 }
 
 // The number of items, counting those of weight zero. It's also the number of columns.

@@ -1,0 +1,38 @@
+// What a deal needs to know about a table's weights, so that it never has to walk them.
+
+// Keeping every running sum would take 8 bytes for each entry, so only one is kept for each block.
+const block_size = 64
+
+pub type RunningSums {
+  // The running sum at the end of each whole block.
+  block_ends: List<Int>,
+  // How many of the weights are above zero.
+  pub readonly positive_count: Int,
+}
+
+// Returns the sums of no weights, with room for `capacity` of them.
+pub fn RunningSums.new(capacity: Size) -> RunningSums {
+  claim result.positive_count == 0
+
+  var block_ends = List<Int>()
+  block_ends.reserve_exact(capacity / block_size)
+  RunningSums { block_ends, positive_count: 0 }
+}
+
+// Records the next weight, which brings the running sum to `sum`. A sum that's too large for an Int
+// isn't kept, since no table is built from such weights.
+pub inline fn RunningSums.record(edit self, position: Size, weight: Int, sum: i128) {
+  // This rules out an overflow, whose guard would make building a tenth slower.
+  require @positive_count <= position
+  claim @positive_count == old @positive_count + Int(weight > 0)
+
+  @positive_count += Int(weight > 0)
+  if position % block_size == block_size - 1 and Int.of(sum) is some(end) { @block_ends.push(end) }
+}
+
+// Returns the sum of the weights before `end` in constant time, given those that were recorded.
+pub fn RunningSums.before(self, weights: [Int], end: Size) -> Int {
+  blocks = end / block_size
+  whole = if blocks == 0 { 0 } else { @block_ends[blocks - 1] }
+  whole + weights[blocks * block_size..end].sum()
+}
