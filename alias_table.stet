@@ -9,6 +9,7 @@ pub module
 part proofs/draws
 
 import ./columns { Column, cells_as_alias, is_exact }
+import ./deck { Deck }
 import ./packed { PackedColumns, pack }
 import ./running_sums { RunningSums }
 import ./saved_grid { is_saved_grid, saved_index_at }
@@ -208,4 +209,49 @@ pub proof fn draws_are_exact<T>(table: AliasTable<T>, index: Size) {
   }
 
   sum_columns(columns, table.total, index, table.size())
+}
+
+// Why a deal was refused. `not_in_table` holds the first such position among those to leave out,
+// and `too_few_available` holds how many entries are available.
+pub type DealError = negative_count | not_in_table(Int) | too_few_available(Size)
+
+DealError is Shown {
+  fn text(self) -> Text {
+    match self {
+      :negative_count => "the count to deal is negative"
+      :not_in_table(position) => "position {position} can't be left out, as it isn't in the table"
+      :too_few_available(available) => "the count is more than the {available} available"
+    }
+  }
+}
+
+// Returns `count` different positions in `items`, in the order that they were picked. An entry is
+// available if its weight is above zero, it isn't in `leave_out`, and it hasn't been picked yet.
+//
+// Each pick calls `below` once, with the sum of the available weights, and takes the first entry at
+// which their running sum exceeds that number. So each pick is proportional to the weights, but an
+// entry's chance of being somewhere in the deal isn't. A refusal comes before any call of `below`.
+pub fn AliasTable.deal<T, E>(
+  self,
+  count: Int,
+  leave_out: [Int],
+  below: fn(Int) -> Int fails E,
+) -> List<Int> fails DealError | E {
+  if count < 0 { fail DealError.negative_count }
+  if leave_out.first_where(position => not (0 <= position < @size())) is some(position) {
+    fail DealError.not_in_table(position)
+  }
+
+  var deck = Deck.new(@weights, @sums, leave_out)
+  if deck.size < count { fail DealError.too_few_available(deck.size) }
+
+  var picks = List<Int>()
+  picks.reserve_exact(count)
+  for _ in 0..count {
+    position = deck.position_at(ask(deck.total, below))
+    deck.remove(position)
+    picks.push(position)
+  }
+
+  picks
 }

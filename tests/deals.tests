@@ -1,0 +1,171 @@
+// Saved seeds rely on which numbers deal which positions. If one of those fails, mend the code.
+import alias_table { AliasTable, DealError }
+import random
+import sim
+import tasks
+
+fn loot() -> AliasTable<Text> {
+  AliasTable.new([("coin", 5), ("hat", 0), ("potion", 3), ("sword", 1), ("crown", 1)])
+}
+
+fn table_of(weights: [Int]) -> AliasTable<Text> {
+  AliasTable.new(weights.map(weight => ("item", weight)))
+}
+
+data Dealt { positions: List<Int>, bounds: List<Int> }
+
+// Deals with these numbers, and also returns the bounds that they were asked for with. It panics if
+// it's asked for more.
+fn replay(table: AliasTable<Text>, count: Int, leave_out: [Int], numbers: [Int]) -> Dealt {
+  var bounds = List<Int>()
+  positions = table.deal(count, leave_out, bound => {
+    bounds.push(bound)
+    numbers[bounds.size - 1]
+  })
+
+  Dealt { positions, bounds }
+}
+
+test "each pick asks below the available weights, and the table stays as it was" {
+  table = loot()
+  expect replay(table, 3, [], [5, 5, 5]) == Dealt { positions: [2, 3, 4], bounds: [10, 7, 6] }
+  expect replay(table, 3, [], [4, 2, 1]) == Dealt { positions: [0, 2, 4], bounds: [10, 5, 2] }
+}
+
+test "positions to leave out may be unsorted, repeated or of weight zero" {
+  expect replay(loot(), 2, [3, 0, 1, 0], [3, 0]) == Dealt { positions: [4, 2], bounds: [4, 3] }
+  expect replay(loot(), 3, [3, 0, 1, 0], []) fails :too_few_available(2)
+}
+
+test "the first refusal that applies comes before the source is asked" {
+  expect replay(loot(), each(5, Int.max_value()), [], []) fails :too_few_available(4)
+  expect replay(loot(), each(-1, Int.min_value()), [5], []) fails :negative_count
+  expect replay(loot(), 9, [2, 7, -1], []) fails :not_in_table(7)
+
+  outside = each(-1, 5, Int.min_value(), Int.max_value())
+  expect replay(loot(), 0, [outside], []) fails :not_in_table(position) and position == outside
+}
+
+test "a deal of zero is empty, and asks for nothing" {
+  expect replay(loot(), 0, [0, 1, 2, 3, 4], []) == Dealt { positions: [], bounds: [] }
+}
+
+test "a deal's refusal says what's wrong" {
+  expect "{DealError.negative_count}" == "the count to deal is negative"
+  expect "{DealError.not_in_table(7)}" == "position 7 can't be left out, as it isn't in the table"
+  expect "{DealError.too_few_available(4)}" == "the count is more than the 4 available"
+}
+
+data RanOut { call: Int }
+
+test "a deal stops at its source's first failure, and passes it on" {
+  var calls = 0
+  expect loot().deal(3, [], _ => {
+    calls += 1
+    if calls == 1 { 9 } else { fail RanOut { call: calls } }
+  }) fails RanOut { call: 2 }
+
+  expect calls == 2
+}
+
+test "weights of 1 can be dealt beside the largest total" {
+  most = Int.max_value()
+  expect replay(table_of([most - 2, 1, 1]), 3, [], [most - 3, 1, 0])
+    == Dealt { positions: [0, 2, 1], bounds: [most, 2, 1] }
+}
+
+test "each pair has exactly its chance" {
+  table = table_of([3, 2, 1])
+  whole = 360  // Every product of two bounds divides this.
+  var chances = Map<List<Int>, Int>()
+  for first in 0..6 {
+    for second in 0..replay(table, 2, [], [first, 0]).bounds[1] {
+      Dealt { positions, bounds } = replay(table, 2, [], [first, second])
+      chances.get_or_insert(positions, 0) += whole / (bounds[0] * bounds[1])
+    }
+  }
+
+  expect chances == Map.of_pairs([
+    ([0, 1], whole / 3),
+    ([0, 2], whole / 6),
+    ([1, 0], whole / 4),
+    ([1, 2], whole / 12),
+    ([2, 0], whole / 10),
+    ([2, 1], whole / 15),
+  ])
+}
+
+test "a number out of range panics, even if it's below the table's total" {
+  sim.allow_panics(1)
+  table = loot()
+  number = each(-1, 5)
+  expect tasks.isolated(() => replay(table, 2, [], [0, number])) fails tasks.StopReport {
+    reason: :panic,
+    ..,
+  }
+}
+
+unique type Ticket { number: Int }
+
+test "items that can't be copied are dealt, even if they're listed twice" {
+  tickets = AliasTable.new([(Ticket { number: 7 }, 1), (Ticket { number: 7 }, 1)])
+  expect tickets.deal(2, [], bound => bound - 1) == [1, 0]
+}
+
+test "one deal's positions can be left out of the next" {
+  table = loot()
+  first = table.deal(2, [], _ => 0)
+  expect first == [0, 2] and table.deal(2, first, _ => 0) == [3, 4]
+}
+
+data SourceRefused { why: DealError }
+
+test "a source may deal from the same table, and wrap a refusal to tell it apart" {
+  table = loot()
+  expect table.deal(2, [], _ => table.deal(1, [0], _ => 0)[0]) == [0, 2]
+  expect table.deal(2, [], _ => {
+    positions = table.deal(5, [], _ => 0) catch why { fail SourceRefused { why } }
+    positions[0]
+  }) fails SourceRefused { why: :too_few_available(4) }
+}
+
+// A deal by the rule's own words, which walks the weights for each pick.
+fn plain_deal(weights: [Int], count: Int, leave_out: [Int], below: fn(Int) -> Int) -> List<Int> {
+  var picks = List<Int>()
+  for _ in 0..count {
+    available = available_positions(weights, leave_out + picks)
+    number = below(available.sum(position => weights[position]))
+    var sum = 0
+    for position in available {
+      sum += weights[position]
+      if sum > number {
+        picks.push(position)
+        break
+      }
+    }
+  }
+
+  picks
+}
+
+fn available_positions(weights: [Int], gone: [Int]) -> List<Int> {
+  List.filled_by(weights.size, at => Int(at)).filter(at => weights[at] > 0 and not gone.has(at))
+}
+
+test "deals of any size and scale agree with the plain deal" (seed: Int) {
+  var rng = random.new(seed)
+  size = Size(rng.between(1, 1 << rng.below(9)))
+  most = max((Int.max_value() / size) >> rng.below(63), 1)
+  var weights = List.filled_by(size, _ => [0, 1, most, rng.below(most)][rng.below(4)])
+  weights[rng.below(size)] = most
+  table = table_of(weights)
+  leave_out = List.filled_by(rng.below(size + 1), _ => rng.below(size))
+  available = available_positions(weights, leave_out).size
+  expect replay(table, available + 1, leave_out, []) fails :too_few_available(n) and n == available
+
+  count = each(available, rng.between(0, available))
+  var fast = random.new(seed), plain = random.new(seed)
+  expect table.deal(count, leave_out, bound => fast.below(bound))
+    == plain_deal(weights, count, leave_out, bound => plain.below(bound))
+  expect fast.next() == plain.next()
+}
