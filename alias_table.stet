@@ -255,3 +255,14 @@ pub fn AliasTable.deal<T, E>(
 
   picks
 }
+
+// Deals from raw bits. It makes each pick's number from `next_word` just as `draw_from_bits` does,
+// so a source of a narrower type than u64 doesn't compile, and a stuck one makes it loop forever.
+pub inline fn AliasTable.deal_from_bits<T, E>(
+  self,
+  count: Int,
+  leave_out: [Int],
+  next_word: fn() -> any Word64 fails E,
+) -> List<Int> fails DealError | E {
+  @deal(count, leave_out, bound => uniform.below(bound, () => next_word().word()))
+}

@@ -1,6 +1,6 @@
 #!/bin/sh
 # A generator of fewer than 64 bits would skew the odds, so a project that adds this package mustn't
-# compile if it hands one to `draw_from_bits`.
+# compile if it hands one to `draw_from_bits` or `deal_from_bits`.
 set -eu
 
 package=$PWD
@@ -10,7 +10,7 @@ stet new "$folder/user" tool empty
 cd "$folder/user"
 stet add "$package" local/alias_table
 
-# Checks a program that draws from the source $2, whose values have the type $1.
+# Checks a program that makes the call $2, whose source's values have the type $1.
 compiles() {
   cat > src/main.stet <<END
 import local/alias_table { AliasTable }
@@ -29,7 +29,8 @@ fn main() {
   loot = AliasTable<Text>.new([("crown", 1), ("coin", 999)])
   var rng = random.new(1), values: List<$1> = [1, 2]
   generator = Generator { next: one }
-  Console.print(loot.draw_from_bits($2))
+  outcome = loot.$2
+  Console.print("{outcome}")
 }
 END
   stet check > "$folder/log" 2>&1
@@ -48,18 +49,20 @@ for source in \
   'one' \
   'generator.next'
 do
-  # Only the type differs between the programs, so nothing else can be why one is refused.
-  if ! compiles u64 "$source"; then
-    echo "This should compile with u64: $source"
-    cat "$folder/log"
-    status=1
-  fi
-
-  for narrow in u32 u16 u8; do
-    if compiles $narrow "$source"; then
-      echo "This shouldn't compile with $narrow: $source"
+  for call in "draw_from_bits($source)" "deal_from_bits(2, [], $source)"; do
+    # Only the type differs between the programs, so nothing else can be why one is refused.
+    if ! compiles u64 "$call"; then
+      echo "This should compile with u64: $call"
+      cat "$folder/log"
       status=1
     fi
+
+    for narrow in u32 u16 u8; do
+      if compiles $narrow "$call"; then
+        echo "This shouldn't compile with $narrow: $call"
+        status=1
+      fi
+    done
   done
 done
 

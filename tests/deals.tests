@@ -169,3 +169,43 @@ test "deals of any size and scale agree with the plain deal" (seed: Int) {
     == plain_deal(weights, count, leave_out, bound => plain.below(bound))
   expect fast.next() == plain.next()
 }
+
+fn deal_from_words(count: Int, leave_out: [Int], words: [u64], edit calls: Int) -> List<Int> {
+  loot().deal_from_bits(count, leave_out, () => {
+    calls += 1
+    words.get(calls - 1) else fail RanOut { call: calls }
+  })
+}
+
+test "deal_from_bits skips a biased word" {
+  var calls = 0
+  expect deal_from_words(2, [], [0, u64.max_value(), 1], edit calls) == [4, 0]
+  expect calls == 3
+}
+
+test "deal_from_bits reads no word if it's refused or empty, and none after a failure" {
+  var calls = 0
+  expect deal_from_words(-1, [5], [], edit calls) fails :negative_count
+  expect deal_from_words(9, [2, 7, -1], [], edit calls) fails :not_in_table(7)
+  expect deal_from_words(4, [0], [], edit calls) fails :too_few_available(3)
+  expect deal_from_words(0, [], [], edit calls) == []
+  expect calls == 0
+
+  expect deal_from_words(3, [], [1], edit calls) fails RanOut { call: 2 }
+  expect calls == 2
+}
+
+test "deal_from_bits makes the numbers that a draw would" (seed: Int) {
+  // The total rejects a quarter of all words.
+  table = table_of([1 << 60, 7, 0, 1 << 61, 1, 3 << 60])
+  var words = random.new(seed), plain = random.new(seed)
+  word_count = i128(u64.max_value()) + 1
+  expect table.deal_from_bits(4, [4], () => words.next()) == table.deal(4, [4], bound => {
+    loop {
+      product = i128(plain.next()) * bound
+      if product % word_count >= word_count % bound { return Int(product / word_count) }
+    }
+  })
+
+  expect words.next() == plain.next()
+}
