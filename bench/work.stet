@@ -7,9 +7,10 @@ import random
 const item_count = 1 << 18
 const draw_count = 100_000
 const cut_count = 500
+const deal_count = 1000
 
 type Shape = equal | scattered | rising | falling | one_giant | long_chain
-type Stage = entries | build | draws | find_cuts | draws_at_cuts
+type Stage = entries | build | draws | find_cuts | draws_at_cuts | deals
 
 // The totals are large, so that tables of every size are packed in the same way.
 fn entries_of(shape: Shape, size: Size) -> List<(Int, Int)> {
@@ -70,6 +71,12 @@ fn work(shape: Shape, size: Size, last: Stage) -> Int {
   for _ in 0..draw_count {
     (column, height) = cells[rng.below(cut_count)]
     checksum += table.item_at(column, height)
+  }
+
+  if last == :draws_at_cuts { return checksum }
+
+  for _ in 0..deal_count {
+    checksum += table.deal(5, [0, size / 2, size - 1], bound => rng.below(bound)).sum()
   }
 
   checksum

@@ -209,3 +209,15 @@ test "deal_from_bits makes the numbers that a draw would" (seed: Int) {
 
   expect words.next() == plain.next()
 }
+
+fn bytes_for_a_small_deal(size: Size) -> Int {
+  table = table_of(List.filled(size, 1))
+  sim.bytes_allocated(() => {
+    _ = table.deal(5, [0, size / 2, size - 1], bound => bound / 3)
+  })
+}
+
+test "a small deal's memory grows only with the logarithm of the table's size" {
+  // The logarithm doubles, and a Map that grows by doubling may round that up as much again.
+  expect 0 < bytes_for_a_small_deal(1 << 16) <= 4 * bytes_for_a_small_deal(1 << 8)
+}
