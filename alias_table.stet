@@ -31,6 +31,7 @@ pub type AliasTable<T> {
   claim @total == @weights.sum() >= 1
   claim @columns.is_valid(@weights, @total)
   claim is_saved_grid(@columns.unpacked, @weights, @total)
+  claim @sums.describes(@weights)
 
 // Why a table couldn't be built. `negative_weight` holds the index of the first such entry.
 pub type WeightError = negative_weight(Size) | zero_total | total_overflows
@@ -73,6 +74,8 @@ pub fn AliasTable.new(take entries: List<(T, Int)>) -> AliasTable<T> fails Weigh
     invariant identical(items, (old entries)[..at].map(entry => entry.0)) and weights == given[..at]
     invariant every earlier in weights { earlier >= 0 }
     invariant sums.positive_count <= at
+    invariant sum == weights.sum()
+    invariant if sum <= Int.max_value() { sums.describes(weights) }
 
     if weight < 0 { fail :negative_weight(at) }
     items.push(item)

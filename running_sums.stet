@@ -1,5 +1,7 @@
 // What a deal needs to know about a table's weights, so that it never has to walk them.
 
+must not panic
+
 // Keeping every running sum would take 8 bytes for each entry, so only one is kept for each block.
 const block_size = 64
 
@@ -10,9 +12,19 @@ pub type RunningSums {
   pub readonly positive_count: Int,
 }
 
+// These are the sums of just these weights.
+pub spec fn RunningSums.describes(self, weights: [Int]) -> Bool {
+  (every weight in weights { weight >= 0 })
+    and weights.sum() <= Int.max_value()
+    and @positive_count == weights.count(weight => weight > 0)
+    and @block_ends.size == weights.size / block_size
+    and every block, end in @block_ends { end == weights[..(block + 1) * block_size].sum() }
+}
+
 // Returns the sums of no weights, with room for `capacity` of them.
 pub fn RunningSums.new(capacity: Size) -> RunningSums {
   claim result.positive_count == 0
+  claim result.describes([])
 
   var block_ends = List<Int>()
   block_ends.reserve_exact(capacity / block_size)
@@ -32,6 +44,11 @@ pub inline fn RunningSums.record(edit self, position: Size, weight: Int, sum: i1
 
 // Returns the sum of the weights before `end` in constant time, given those that were recorded.
 pub fn RunningSums.before(self, weights: [Int], end: Size) -> Int {
+  proved require @describes(weights), end <= weights.size
+  claim result == weights[..end].sum()
+  claim never panics
+  claim terminates
+
   blocks = end / block_size
   whole = if blocks == 0 { 0 } else { @block_ends[blocks - 1] }
   whole + weights[blocks * block_size..end].sum()
