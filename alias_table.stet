@@ -13,6 +13,7 @@ import ./deck { Deck }
 import ./packed { PackedColumns, pack }
 import ./running_sums { RunningSums }
 import ./saved_grid { is_saved_grid, saved_index_at }
+import ./saved_picks { available_weights, saved_bound, saved_deal, saved_pick }
 import ./uniform
 
 // Think of a table as a grid of `size()` columns, each `total` cells tall. Every cell holds an
@@ -121,7 +122,7 @@ pub fn AliasTable.draw<T, E>(self, below: fn(Int) -> Int fails E) -> read T fail
 }
 
 // A claim can't name a parameter's calls, so every number has to be asked for through this.
-inline fn ask<E>(bound: Int, below: fn(Int) -> Int fails E) -> Int fails E { below(bound) }
+internal inline fn ask<E>(bound: Int, below: fn(Int) -> Int fails E) -> Int fails E { below(bound) }
 
 // A u64, and nothing narrower. A parameter of plain u64 would also accept a u32, a u16 or a u8, and
 // fill its high bits with zeros. To use a 32-bit generator, join two of its values into each word.
@@ -240,6 +241,36 @@ pub fn AliasTable.deal<T, E>(
   leave_out: [Int],
   below: fn(Int) -> Int fails E,
 ) -> List<Int> fails DealError | E {
+  spec available_count = available_weights(@weights, leave_out).count(weight => weight > 0)
+
+  // It fails with the first refusal that applies, and otherwise only if the source does.
+  claim if count < 0 {
+    fails DealError.negative_count and ask never called
+  } else if leave_out.find_where(position => position < 0 or position >= @size()) is some(first) {
+    fails DealError.not_in_table(position) and position == leave_out[first] and ask never called
+  } else if available_count < count {
+    fails DealError.too_few_available(reported) and reported == available_count and ask never called
+  } else {
+    fails == ask failed _
+  } except [below]
+
+  // It asks for one number for each pick, and deals what saved_picks.stet says.
+  claim before ask(bound) {
+    ask never failed and bound == saved_bound(@weights, leave_out, numbers_given())
+  } except [below]
+
+  claim if succeeds { result == saved_deal(@weights, leave_out, numbers_given()) } except [below]
+
+  // Nothing is missing, repeated, left out or of weight zero.
+  claim if succeeds {
+    result.size == count and every at, position in result {
+      0 <= position < @size()
+        and @weights[position] > 0
+        and not leave_out.has(position)
+        and not result[..at].has(position)
+    }
+  }
+
   if count < 0 { fail DealError.negative_count }
   if leave_out.first_where(position => not (0 <= position < @size())) is some(position) {
     fail DealError.not_in_table(position)
@@ -250,14 +281,32 @@ pub fn AliasTable.deal<T, E>(
 
   var picks = List<Int>()
   picks.reserve_exact(count)
-  for _ in 0..count {
-    position = deck.position_at(ask(deck.total, below))
+  for done in 0..count {
+    invariant picks.size == done and deck.size == available_count - done
+    invariant deck.available == available_weights(@weights, leave_out + picks)
+    invariant ask never failed and ask.calls.size == done
+    invariant picks == saved_deal(@weights, leave_out, numbers_given())
+    invariant every at, pick in picks {
+      0 <= pick < @size()
+        and @weights[pick] > 0
+        and not leave_out.has(pick)
+        and not picks[..at].has(pick)
+    }
+
+    spec earlier = numbers_given()
+    number = ask(deck.total, below)
+    position = deck.position_at(number)
+    proof saved_picks.deal_one_more(@weights, leave_out, earlier, number, position)
+    prove numbers_given() == earlier + [number]
     deck.remove(position)
     picks.push(position)
   }
 
   picks
 }
+
+// The numbers that the source has given so far.
+internal spec fn numbers_given() -> [Int] { ask.calls.map(call => call.result else 0) }
 
 // Deals from raw bits. It makes each pick's number from `next_word` just as `draw_from_bits` does,
 // so a source of a narrower type than u64 doesn't compile, and a stuck one makes it loop forever.
@@ -268,4 +317,18 @@ pub inline fn AliasTable.deal_from_bits<T, E>(
   next_word: fn() -> any Word64 fails E,
 ) -> List<Int> fails DealError | E {
   @deal(count, leave_out, bound => uniform.below(bound, () => next_word().word()))
+}
+
+// Whichever positions have been left out or picked, running through every number in range picks
+// each of the others exactly as many times as its weight, and none of those.
+pub proof fn picks_are_exact<T>(table: AliasTable<T>, gone: [Int], position: Size) {
+  require position < table.size()
+
+  spec available = available_weights(table.weights, gone)
+  claim range_list(0, available.sum()).count(number => saved_pick(available, number) == position)
+    == if gone.has(position) { 0 } else { table.weights[position] }
+
+  saved_picks.running_sum_never_falls(available, 0, available.size)
+  saved_picks.running_sum_never_falls(available, position + 1, available.size)
+  saved_picks.count_picks(available, position, available.sum())
 }

@@ -1,9 +1,10 @@
 // This file is only here for its proofs, and users can't import it.
 //
-// The draws' own claims are about the helpers that call a source, so they wouldn't see a call that
-// went round those, or a number that was changed on its way. These functions draw from real
-// sources, which give out the items of any list, and claim what each source saw.
-import ./alias_table { AliasTable }
+// The draws' and deals' own claims are about the helpers that call a source, so they wouldn't see a
+// call that went round those, or a number that was changed on its way. These functions draw from
+// real sources, which give out the items of any list, and claim what each source saw.
+import ./alias_table { AliasTable, DealError }
+import ./saved_picks { available_weights, saved_bound, saved_deal }
 import ./uniform
 
 // `call` tells one failure from another. The first call of a source is number 1.
@@ -53,4 +54,53 @@ pub fn draw_from_words(table: AliasTable<Int>, words: [u64], edit asked: Size) -
     asked += 1
     words.get(asked - 1) else fail RanOut { call: asked }
   })
+}
+
+pub fn deal_from_numbers(
+  table: AliasTable<Int>,
+  count: Int,
+  leave_out: [Int],
+  numbers: [Int],
+  edit asked: Size,
+) -> List<Int> fails DealError | RanOut {
+  require asked == 0
+
+  // The numbers that `ask` returns are just the source's, in order.
+  claim alias_table.ask.calls.size == asked and next_number.calls.size == asked
+  claim every at, call in alias_table.ask.calls {
+    call.result is none or call.result == numbers.get(at)
+  }
+
+  // The source gets the very bound that `deal` claims to ask for.
+  claim before next_number(bound) {
+    bound == saved_bound(table.weights, leave_out, alias_table.numbers_given())
+  }
+
+  claim if is_refused(table.weights, count, leave_out) {
+    fails DealError(_) and asked == 0
+  } else if next_number failed _ {
+    fails RanOut { call } and call == asked
+  } else {
+    succeeds
+      and asked == count <= numbers.size
+      and result == saved_deal(table.weights, leave_out, numbers[..count])
+  }
+
+  claim never panics
+  claim terminates
+
+  table.deal(count, leave_out, bound => next_number(bound, numbers, edit asked))
+}
+
+// This fails if there's no next number, or if that one isn't in range.
+fn next_number(bound: Int, numbers: [Int], edit asked: Size) -> Int fails RanOut {
+  asked += 1
+  if numbers.get(asked - 1) is some(number) and 0 <= number < bound { return number }
+  fail RanOut { call: asked }
+}
+
+spec fn is_refused(weights: [Int], count: Int, leave_out: [Int]) -> Bool {
+  count < 0
+    or (any position in leave_out { position < 0 or position >= weights.size })
+    or available_weights(weights, leave_out).count(weight => weight > 0) < count
 }

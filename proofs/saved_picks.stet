@@ -1,0 +1,58 @@
+// Counts the numbers that pick an entry.
+
+part of saved_picks
+
+pub proof fn running_sum_never_falls(available: [Int], start: Int, end: Int) {
+  require 0 <= start <= end <= available.size, every weight in available { weight >= 0 }
+  decreases end
+  claim available[..start].sum() <= available[..end].sum()
+
+  if start < end { running_sum_never_falls(available, start, end - 1) }
+}
+
+proof fn pick_is_saved(available: [Int], number: Int, position: Int) {
+  require every weight in available { weight >= 0 }
+  require 0 <= number < available.sum()
+  claim is_pick(available, number, position) == (saved_pick(available, number) == position)
+
+  spec first = saved_pick(available, number)
+  prove available[..range_list(0, available.size)[available.size - 1] + 1].sum() > number
+  prove is_pick(available, number, first)
+  if 0 <= position < first { running_sum_never_falls(available, position + 1, first) }
+  if first < position < available.size { running_sum_never_falls(available, first + 1, position) }
+}
+
+pub proof fn count_picks(available: [Int], position: Int, limit: Int) {
+  require every weight in available { weight >= 0 }
+  require 0 <= position < available.size, 0 <= limit <= available.sum()
+  decreases limit
+  claim range_list(0, limit).count(number => saved_pick(available, number) == position)
+    == max(min(available[..position + 1].sum(), limit) - available[..position].sum(), 0)
+
+  running_sum_never_falls(available, 0, position)
+  if limit > 0 {
+    pick_is_saved(available, limit - 1, position)
+    count_picks(available, position, limit - 1)
+  }
+}
+
+// One more number adds its pick to a deal, and makes that entry unavailable.
+pub proof fn deal_one_more(
+  weights: [Int],
+  leave_out: [Int],
+  numbers: [Int],
+  number: Int,
+  position: Int,
+) {
+  spec picks = saved_deal(weights, leave_out, numbers)
+  spec available = available_weights(weights, leave_out + picks)
+
+  require every weight in weights { weight >= 0 }
+  require 0 <= number < available.sum(), is_pick(available, number, position)
+
+  claim saved_deal(weights, leave_out, numbers + [number]) == picks + [position]
+  claim available_weights(weights, leave_out + (picks + [position]))
+    == available.with_item_at(position, 0)
+
+  pick_is_saved(available, number, position)
+}
