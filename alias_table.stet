@@ -294,6 +294,7 @@ pub fn AliasTable.deal<T, E>(
     }
 
     spec earlier = numbers_given()
+    prove deck.total >= 1
     number = ask(deck.total, below)
     position = deck.position_at(number)
     proof saved_picks.deal_one_more(@weights, leave_out, earlier, number, position)

@@ -17,7 +17,7 @@ pub type Deck {
   // Node `end` holds the weight that was removed from the positions `end - span(end)..end`.
   removed: Map<Int, Int>,
   // How many entries are available, and the sum of their weights.
-  pub readonly size: Int,
+  pub readonly size: Size,
   pub readonly total: Int,
   // The weight of each entry that's available, and zero for the others.
   pub readonly available: ProofOnly<List<Int>>,
@@ -25,6 +25,7 @@ pub type Deck {
   claim @sums.describes(@weights) and is_part_of(@available, @weights)
   claim is_tree(@removed, @weights, @available)
   claim @size == @available.count(weight => weight > 0) and @total == @available.sum()
+  claim @size <= @total
 
 // Returns a deck of the entries that have a weight above zero, and aren't left out.
 pub fn Deck.new(weights: [Int], sums: read RunningSums, leave_out: [Int]) -> Deck {

@@ -99,6 +99,53 @@ fn next_number(bound: Int, numbers: [Int], edit asked: Size) -> Int fails RanOut
   fail RanOut { call: asked }
 }
 
+pub fn deal_from_words(
+  table: AliasTable<Int>,
+  count: Int,
+  leave_out: [Int],
+  words: [u64],
+  edit asked: Size,
+) -> List<Int> fails DealError | RanOut {
+  require asked == 0
+
+  // The words that `uniform.below` reads are just the source's, in order.
+  claim uniform.read_word.calls.size == asked
+  claim before uniform.read_word { last_word_is_from(words) }
+  claim if succeeds { last_word_is_from(words) }
+
+  // The numbers that `ask` returns are just those that `uniform.below` makes, for the same bounds.
+  claim alias_table.ask.calls.size == uniform.below.calls.size
+    and every at, call in uniform.below.calls { call.result == alias_table.ask.calls[at].result }
+  claim before uniform.below(bound) {
+    bound == saved_bound(table.weights, leave_out, alias_table.numbers_given())
+  }
+
+  claim if is_refused(table.weights, count, leave_out) {
+    fails DealError(_) and asked == 0
+  } else if asked > words.size {
+    fails RanOut { call } and call == asked == words.size + 1
+  } else {
+    succeeds
+      and result.size == count
+      and result == saved_deal(table.weights, leave_out, alias_table.numbers_given())
+  }
+
+  claim never panics
+
+  table.deal_from_bits(count, leave_out, () => {
+    invariant asked <= words.size
+
+    asked += 1
+    words.get(asked - 1) else fail RanOut { call: asked }
+  })
+}
+
+spec fn last_word_is_from(words: [u64]) -> Bool {
+  uniform.read_word.calls.size == 0
+    or (last uniform.read_word returned word
+      and words.get(uniform.read_word.calls.size - 1) == word)
+}
+
 spec fn is_refused(weights: [Int], count: Int, leave_out: [Int]) -> Bool {
   count < 0
     or (any position in leave_out { position < 0 or position >= weights.size })

@@ -12,13 +12,14 @@ pub type RunningSums {
   pub readonly positive_count: Int,
 }
 
-// These are the sums of just these weights.
+// These are the sums of just these weights. With `Int.max_value()` as the limit, a user's project
+// couldn't prove `must not panic` of a deal.
 pub spec fn RunningSums.describes(self, weights: [Int]) -> Bool {
   (every weight in weights { weight >= 0 })
-    and weights.sum() <= Int.max_value()
+    and weights.sum() < 1 << 63
     and @positive_count == weights.count(weight => weight > 0)
     and @block_ends.size == weights.size / block_size
-    and every block, end in @block_ends { end == weights[..(block + 1) * block_size].sum() }
+    and every block, sum in @block_ends { sum == weights[..(block + 1) * block_size].sum() }
 }
 
 // Returns the sums of no weights, with room for `capacity` of them.
@@ -50,6 +51,12 @@ pub fn RunningSums.before(self, weights: [Int], end: Size) -> Int {
   claim terminates
 
   blocks = end / block_size
-  whole = if blocks == 0 { 0 } else { @block_ends[blocks - 1] }
-  whole + weights[blocks * block_size..end].sum()
+  var sum = if blocks == 0 { 0 } else { @block_ends[blocks - 1] }
+  for at in blocks * block_size..end {
+    invariant sum == weights[..at].sum()
+
+    sum += weights[at]
+  }
+
+  sum
 }

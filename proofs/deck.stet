@@ -19,9 +19,9 @@ spec fn removed_up_to(weights: [Int], available: [Int], end: Int) -> Int {
 spec fn start_of(end: Int) -> Int {
   opaque
 
-  claim if 1 <= end <= Int.max_value() { 0 <= result < end }
+  claim if 1 <= end < 1 << 63 { 0 <= result < end }
 
-  if 1 <= end <= Int.max_value() { end - (end & -end) } else { 0 }
+  if 1 <= end < 1 << 63 { end - (end & -end) } else { 0 }
 }
 
 spec fn is_tree(removed: Map<Int, Int>, weights: [Int], available: [Int]) -> Bool {

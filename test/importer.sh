@@ -48,6 +48,11 @@ fn use_every_call<T>(take entries: List<(T, Int)>, edit rng: random.Rng) {
   _ = table.draw_from_bits(() => rng.next())
   _ = table.item_at(rng.below(table.size()), rng.below(table.total))
   _ = table.items[table.index_at(rng.below(table.size()), rng.below(table.total))]
+
+  (count, leave_out) = (Int.wrap(rng.next()), [Int.wrap(rng.next()), Int.wrap(rng.next())])
+  for at in table.deal(count, leave_out, bound => Random.below(bound)) { _ = table.items[at] }
+  for at in table.deal(count, leave_out, bound => rng.below(bound)) { _ = table.items[at] }
+  for at in table.deal_from_bits(count, leave_out, () => rng.next()) { _ = table.items[at] }
 }
 
 fn main() {
@@ -97,6 +102,44 @@ pub fn replay(loot: AliasTable<Int>, words: [u64], edit asked: Size) -> Int fail
   claim if fails { fails RanOut { call } and call == asked }
 
   loot.draw_from_bits(() => {
+    asked += 1
+    words.get(asked - 1) else fail RanOut { call: asked }
+  })
+}
+
+fn main() {}
+END
+
+prove "It can rely on what a deal gives, from numbers or from words." <<'END'
+import local/alias_table { AliasTable, DealError }
+import random
+
+pub data Drop { name: Text, value: F64 }
+
+pub fn offer(loot: AliasTable<Drop>, owned: [Int], uses_words: Bool, edit rng: random.Rng)
+    -> List<Int> fails DealError {
+  claim if succeeds {
+    result.size == 3
+      and result[0] != result[1] and result[0] != result[2] and result[1] != result[2]
+      and every at in result { loot.weights[at] > 0 and not owned.has(at) }
+  }
+
+  if uses_words { return loot.deal_from_bits(3, owned, () => rng.next()) }
+  loot.deal(3, owned, bound => rng.below(bound))
+}
+
+pub data RanOut { call: Size }
+
+pub fn replay(loot: AliasTable<Int>, words: [u64], edit asked: Size) -> List<Int>
+    fails DealError | RanOut {
+  require asked == 0
+  claim if asked > words.size {
+    fails RanOut { call } and call == asked
+  } else {
+    succeeds or (fails DealError(_) and asked == 0)
+  }
+
+  loot.deal_from_bits(3, [], () => {
     asked += 1
     words.get(asked - 1) else fail RanOut { call: asked }
   })
