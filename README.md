@@ -1,5 +1,5 @@
 # alias_table
-A frozen table for repeated weighted choices, such as a game's loot drops or a load test's mix of requests. It holds items of any type, is built in linear time, and draws in constant time. It uses only integers, so the probabilities are exactly proportional to the weights.
+A frozen table for repeated weighted choices, such as a game's loot drops or a load test's mix of requests. It holds items of any type, is built in linear time, and draws in constant time. It uses only integers, so the probabilities are exactly proportional to the weights. It can also deal several entries with no repeats.
 
 Add it to a Stet project with `stet add PATH_TO_THIS_FOLDER local/alias_table`, and then:
 
@@ -21,15 +21,49 @@ The package has no randomness of its own. For draws that a seed repeats, pass `b
 | `item_at(column, height)` | Returns the item for two numbers that you already have, with `0 <= column < size()` and `0 <= height < total`. |
 | `index_at(column, height)` | Returns that item's index in `items`. |
 | `draw_from_bits(next_word)` | Draws from a source of random u64s, such as `() => rng.next()`. It rejects the words that would cause bias, so its time is constant only on average. It never gives up on a source that's stuck on such a word. If you want a limit, make the source fail after so many words. |
+| `deal(count, leave_out, below)` | Returns `count` different positions in `items`, in the order picked, and none that's in `leave_out`. It calls `below` once for each. |
+| `deal_from_bits(count, leave_out, next_word)` | Deals from a source of random u64s, which it turns into numbers just as `draw_from_bits` does. |
 | `size()`, `total` | The number of items and the sum of their weights, which are the two ranges. |
 | `items`, `weights` | What the table was built from, in order. Both are read-only. |
 
-The probabilities are exact if your numbers are uniform and independent, so don't make them with `%`. Each word for `draw_from_bits` needs all 64 bits to be random.
+The probabilities are exact if your numbers are uniform and independent, so don't make them with `%`. Each word for `draw_from_bits` or `deal_from_bits` needs all 64 bits to be random.
 
 A number outside its range is a bug in the caller, and panics. A draw borrows its item from the table, and copies nothing.
 
+## Dealing without repeats
+This offers three different rewards, and none that the player already owns:
+
+```stet
+import local/alias_table { AliasTable }
+import random
+
+fn main() {
+  loot = AliasTable<Text>.new([("coin", 70), ("potion", 29), ("hat", 9), ("sword", 1), ("crown", 1)])
+  owned = [2]  // Positions count from 0, so this is the hat.
+  var rng = random.new(1)
+  for position in loot.deal(3, owned, bound => rng.below(bound)) {
+    Console.print(loot.items[position])
+  }
+}
+```
+
+An entry is *available* if its weight is above zero, it isn't left out, and this deal hasn't picked it yet. Each pick asks for one number below the sum of the available weights, even if only one entry is available. It takes the first available entry at which their running sum exceeds that number. That's fixed for good, so saved seeds can rely on it, but a deal of one needn't match a draw from the same seed.
+
+**Each pick is proportional to the weights, but an entry's chance of being somewhere in the deal isn't.** With the weights 3, 2 and 1, a deal of two has the first entry 17 times in 20, and the last 5 times in 12. That's about twice as often, and not three times.
+
+Positions to leave out may come in any order, repeat, or have a weight of zero. An item that's listed twice is two entries, and both may be dealt.
+
+Before it asks your source for anything, a deal fails with the first `DealError` that applies:
+1. `:negative_count`.
+2. `:not_in_table(position)`, with the first such position in `leave_out`.
+3. `:too_few_available(available)`, with how many entries are available.
+
+If your source fails, the deal fails with that same failure, and gives no partial answer. If the source itself deals, have it wrap a `DealError` in a type of your own, so that you can tell whose refusal it is.
+
+A deal's time and memory grow with `count` plus the size of `leave_out`, times the logarithm of the table's size, whatever the weights are. It keeps what it has removed in a hash map of its own, so the table doesn't change.
+
 ## With a 32-bit generator
-A program that gives `draw_from_bits` a source of u32s, u16s or u8s doesn't compile, and stet says that the type doesn't meet the trait `Word64`. Join two 32-bit values into each word:
+A program that gives `draw_from_bits` or `deal_from_bits` a source of u32s, u16s or u8s doesn't compile, and stet says that the type doesn't meet the trait `Word64`. Join two 32-bit values into each word:
 
 ```stet
 import local/alias_table { AliasTable }
@@ -68,6 +102,8 @@ Picture a grid with one column for each item, each as tall as the total weight. 
 | Others of up to 2^24 items | 12.25, and 8 more if its weight is at least the mean |
 | Larger | 24 |
 
+For deals, a table also keeps a running sum for each 64 weights (running_sums.stet), which adds an eighth of a byte for each item, and 32 bytes for the table. saved_picks.stet says which entry each number picks, and deck.stet finds it by a binary search of those sums, less the weights that the deal has removed.
+
 A draw from a large table, or from one of many small ones, mostly waits for memory. bench/load.stet times both.
 
 ## What's proved
@@ -78,12 +114,17 @@ A draw from a large table, or from one of many small ones, mostly waits for memo
 - `draw_from_bits` makes each of those numbers from the first word that it doesn't reject, and never gives up. Every number in a range comes from the same count of words (`scale_is_unbiased`).
 - A draw fails only if your source does. It passes on that very failure, and doesn't ask again.
 - `new` always ends and never panics, and the same goes for `item_at`, `index_at` and `draw` with numbers in range. `draw_from_bits` doesn't panic on any words.
+- A deal asks for one number for each pick, with the bounds that saved_picks.stet says, and returns the positions that it says. `deal_from_bits` makes those numbers as `draw_from_bits` does.
+- At every pick, running through the numbers in range selects each available entry exactly as many times as its weight, and no other entry (`picks_are_exact`).
+- A deal that succeeds has exactly `count` positions of the table, with no repeat, nothing that was left out and nothing of weight zero.
+- A deal is refused exactly as listed above, before it asks for anything. Otherwise it fails only if your source does. It passes on that very failure, and doesn't ask again.
+- `deal` always ends and never panics, for any count, any positions and any numbers in range. `deal_from_bits` doesn't panic on any words.
 
 ### Where the proofs stop
 - They count cells and words. The odds follow if your source is uniform and independent, which nothing here can check.
-- They're checked for items of type Int, and some for Text too. The code never looks inside an item. For its own items, your project can prove that nothing panics, with `must not panic`, and that the odds are exact, with `draws_are_exact`. test/importer.sh does both.
-- The draws' claims are about the helpers that call your source. That nothing goes round those helpers or changes a number or a failure on its way, and that a draw doesn't panic, is proved for sources that give out the items of any list (proved.stet). What your own source does isn't covered.
-- `draw_from_bits` isn't proved to end, since a source can give rejected words forever.
+- They're checked for items of type Int, and some for Text too. The code never looks inside an item. For its own items, your project can prove that nothing panics, with `must not panic`, that a draw's odds are exact, with `draws_are_exact`, and that a deal has only different, available entries. test/importer.sh does all three.
+- The draws' and deals' claims are about the helpers that call your source. That nothing goes round those helpers or changes a number or a failure on its way, and that a draw or a deal doesn't panic, is proved for sources that give out the items of any list (proved.stet). What your own source does isn't covered.
+- `draw_from_bits` and `deal_from_bits` aren't proved to end, since a source can give rejected words forever.
 - They say nothing about time, or about running out of memory.
 
 The compiler keeps a table from changing, since other code can't write its fields and no method edits it. A number's range is checked at run time, on every call.
@@ -91,5 +132,7 @@ The compiler keeps a table from changing, since other code can't write its field
 ## What's only tested
 - That saved seeds give the same draws as in earlier versions. tests/saved_seeds.tests has hashes of 216 tables' grids and draws, and test/bench_checksums.sh has the benchmark's checksums. Both were recorded before the package was tuned.
 - That building is linear and a draw is constant. test/instructions.sh checks that an item or a draw takes at most 5% more instructions in a table of 2^18 items than in one of 2^9, for six shapes of weights. It needs valgrind, and is skipped without it. test/large.stet checks that tables of a million items, and some of 16 million, are at most 50 times as slow for each item or draw as tables of 1,000. Only that looser check, with five shapes of weights, reaches tables that are too large to pack.
-- That a narrow source doesn't compile. test/narrow_sources.sh tries u32, u16 and u8 in ten forms of source, from a project that adds the package, and runs the 32-bit example above.
+- A deal's cost. test/instructions.sh checks that a small deal takes at most twice the instructions in a table of 2^18 items as in one of 2^9, and tests/deals.tests compares its memory in two sizes of table. test/large_deals.stet gives ten seconds to each deal of a million, and to 100,000 deals of five.
+- That the three rewards above are dealt. test/rewards_example.sh runs the example as it's written.
+- That a narrow source doesn't compile. test/narrow_sources.sh tries u32, u16 and u8 in ten forms of source, for draws and deals, from a project that adds the package, and runs the 32-bit example above.
 - Items that are borrowed or can't be copied, words that come in a Box or a Frozen, and the errors' messages.
