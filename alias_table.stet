@@ -3,6 +3,7 @@
 //
 //     loot = AliasTable.new([("coin", 70), ("potion", 29), ("crown", 1)])
 //     drop = loot.draw(bound => Random.below(bound))
+//     two_positions = loot.deal(2, [], bound => Random.below(bound))
 
 pub module
 
@@ -73,8 +74,7 @@ pub fn AliasTable.new(take entries: List<(T, Int)>) -> AliasTable<T> fails Weigh
   weights.reserve_exact(entries.size)
   for at, (item, weight) in take entries {
     invariant identical(items, (old entries)[..at].map(entry => entry.0)) and weights == given[..at]
-    invariant every earlier in weights { earlier >= 0 }
-    invariant sums.positive_count <= at
+    invariant sums.positive_count <= at  // This keeps a guard out of the loop.
     invariant sum == weights.sum()
     invariant if sum <= Int.max_value() { sums.describes(weights) }
 
@@ -329,7 +329,5 @@ pub proof fn picks_are_exact<T>(table: AliasTable<T>, gone: [Int], position: Siz
   claim range_list(0, available.sum()).count(number => saved_pick(available, number) == position)
     == if gone.has(position) { 0 } else { table.weights[position] }
 
-  saved_picks.running_sum_never_falls(available, 0, available.size)
-  saved_picks.running_sum_never_falls(available, position + 1, available.size)
   saved_picks.count_picks(available, position, available.sum())
 }

@@ -31,21 +31,9 @@ spec fn is_tree(removed: Map<Int, Int>, weights: [Int], available: [Int]) -> Boo
   }
 }
 
-proof fn sums_never_fall(weights: [Int], available: [Int], start: Int, end: Int) {
-  require is_part_of(available, weights), 0 <= start <= end <= weights.size
-  decreases end
-  claim available[..start].sum() <= available[..end].sum()
-  claim removed_up_to(weights, available, start) <= removed_up_to(weights, available, end)
-
-  if start < end { sums_never_fall(weights, available, start, end - 1) }
-}
-
 proof fn sums_are_bounded(weights: [Int], available: [Int], end: Int) {
   require is_part_of(available, weights), 0 <= end <= weights.size
   claim 0 <= removed_up_to(weights, available, end) <= weights[..end].sum() <= weights.sum()
-
-  sums_never_fall(weights, available, 0, end)
-  sums_never_fall(weights, available, end, weights.size)
 }
 
 proof fn removal_adds_to_later_sums(weights: [Int], available: [Int], position: Int) {

@@ -1,14 +1,6 @@
-// Counts the numbers that pick an entry.
+// Which numbers pick an entry, how many of them there are, and what a pick does to a deal.
 
 part of saved_picks
-
-pub proof fn running_sum_never_falls(available: [Int], start: Int, end: Int) {
-  require 0 <= start <= end <= available.size, every weight in available { weight >= 0 }
-  decreases end
-  claim available[..start].sum() <= available[..end].sum()
-
-  if start < end { running_sum_never_falls(available, start, end - 1) }
-}
 
 proof fn pick_is_saved(available: [Int], number: Int, position: Int) {
   require every weight in available { weight >= 0 }
@@ -18,8 +10,6 @@ proof fn pick_is_saved(available: [Int], number: Int, position: Int) {
   spec first = saved_pick(available, number)
   prove available[..range_list(0, available.size)[available.size - 1] + 1].sum() > number
   prove is_pick(available, number, first)
-  if 0 <= position < first { running_sum_never_falls(available, position + 1, first) }
-  if first < position < available.size { running_sum_never_falls(available, first + 1, position) }
 }
 
 pub proof fn count_picks(available: [Int], position: Int, limit: Int) {
@@ -29,7 +19,6 @@ pub proof fn count_picks(available: [Int], position: Int, limit: Int) {
   claim range_list(0, limit).count(number => saved_pick(available, number) == position)
     == max(min(available[..position + 1].sum(), limit) - available[..position].sum(), 0)
 
-  running_sum_never_falls(available, 0, position)
   if limit > 0 {
     pick_is_saved(available, limit - 1, position)
     count_picks(available, position, limit - 1)
