@@ -1,7 +1,7 @@
 # Notes
 
 ## Open questions
-None.
+- What should a boost do when a new weight isn't whole, as with 150 percent of 1? The ticket has no such case. Rounding would change the odds, and could switch a rare entry off, where SPEC.md says that nothing is lost to rounding. It isn't among the ticket's refusals either. So every weight is multiplied by the smallest whole number that makes them all whole: 70, 29, 1 becomes 140, 58, 3. The price is a total up to 100 times as large, which can overflow, even at a percentage below 100. Saved seeds will depend on this choice, so any change has to come before users have it.
 
 ## Rules that must always hold
 1. If I run through every pair of numbers that a table takes, each item comes up exactly in proportion to its weight.
@@ -17,6 +17,8 @@ None.
 11. A deal that succeeds gives me exactly the count I asked for, with no repeat, nothing I left out, and nothing of weight zero.
 12. No count, no positions and no numbers in range crash my program.
 13. A deal's time and memory grow at most with the count plus the number of positions left out, times the logarithm of the table's size, whatever the weights are.
+14. A boost to 100 percent, or of no positions, gives the same draws and deals as the old table, from the same numbers.
+15. No percentage and no positions to boost crash my program.
 
 ## Other rules
 - Weights "would overflow" only when their total is above 2^63 - 1, however many items there are.
@@ -33,3 +35,8 @@ None.
 - A deal turns words into numbers just as a draw does, and panics on a number out of range as a draw does.
 - A deal is refused before its source is asked, for the first of these that applies: a negative count, a position to leave out that isn't in the table (the first in the list), or fewer entries available than the count (it says how many are). Otherwise a count of zero gives an empty answer and asks for nothing.
 - For the sake of deals, a table may hold one more byte for each entry, plus a small fixed amount, and may take a tenth longer to build.
+- A boost gives a new table with copies of the same items, in the same order. Each listed entry counts for exactly that percentage of its old weight, and every other for 100 percent of its own. The percentage has no upper limit.
+- Positions to boost may come in any order, repeat, and name entries of weight zero. An entry that's named twice is boosted once.
+- A boost's weights are multiplied only if one wouldn't be whole, and are never divided by a common factor. Rule 7 covers them, since they decide which numbers select which item.
+- A boost is refused for the first of these that applies: a negative percentage (even with no positions), a position that isn't in the table (the first in the list), or a new total that's zero or overflows. That's the total after any multiplying, and its failure is the same as building's.
+- A boost's time is linear in the table's size plus the number of positions.
