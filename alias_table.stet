@@ -4,11 +4,13 @@
 //     loot = AliasTable.new([("coin", 70), ("potion", 29), ("crown", 1)])
 //     drop = loot.draw(bound => Random.below(bound))
 //     two_positions = loot.deal(2, [], bound => Random.below(bound))
+//     more_crowns = loot.boost([2], 150)
 
 pub module
 
 part proofs/draws
 
+import ./boost { boosted_weights }
 import ./columns { Column, cells_as_alias, is_exact }
 import ./deck { Deck }
 import ./packed { PackedColumns, pack }
@@ -330,4 +332,32 @@ pub proof fn picks_are_exact<T>(table: AliasTable<T>, gone: [Int], position: Siz
     == if gone.has(position) { 0 } else { table.weights[position] }
 
   saved_picks.count_picks(available, position, available.sum())
+}
+
+// Why a boost's arguments were refused. `not_in_table` holds the first such position in the list.
+pub type BoostError = negative_percent | not_in_table(Int)
+
+BoostError is Shown {
+  fn text(self) -> Text {
+    match self {
+      :negative_percent => "the percentage to boost to is negative"
+      :not_in_table(position) => "position {position} can't be boosted, as it isn't in the table"
+    }
+  }
+}
+
+// Returns a new table of the same items, in which each entry at one of `positions` counts for
+// `percent` percent of its weight. An entry that's named twice is boosted once.
+//
+// Nothing is rounded. If a new weight wouldn't be whole, every weight is multiplied by the smallest
+// whole number that makes them all whole. A total that's then zero or overflows fails as in `new`.
+pub fn AliasTable.boost<T: Copy>(self, positions: [Int], percent: Int) -> AliasTable<T>
+    fails BoostError | WeightError {
+  if percent < 0 { fail BoostError.negative_percent }
+  if positions.first_where(position => not (0 <= position < @size())) is some(position) {
+    fail BoostError.not_in_table(position)
+  }
+
+  weights = boosted_weights(@weights, positions, percent) else fail WeightError.total_overflows
+  AliasTable.new(List.filled_by(@size(), at => (@items[at], weights[at])))
 }
