@@ -10,7 +10,7 @@ const cut_count = 500
 const deal_count = 1000
 
 type Shape = equal | scattered | rising | falling | one_giant | long_chain
-type Stage = entries | build | draws | find_cuts | draws_at_cuts | deals
+type Stage = entries | build | draws | find_cuts | draws_at_cuts | deals | boosts
 
 // The totals are large, so that tables of every size are packed in the same way.
 fn entries_of(shape: Shape, size: Size) -> List<(Int, Int)> {
@@ -78,6 +78,12 @@ fn work(shape: Shape, size: Size, last: Stage) -> Int {
   for _ in 0..deal_count {
     checksum += table.deal(5, [0, size / 2, size - 1], bound => rng.below(bound)).sum()
   }
+
+  if last == :deals { return checksum }
+
+  // These totals leave no room for the weights to grow.
+  evens = List.filled_by(size / 2, at => 2 * at)
+  for usual in tables { checksum += usual.boost(evens, 0).item_at(size / 2, 0) }
 
   checksum
 }

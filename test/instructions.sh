@@ -4,6 +4,7 @@
 # busy the machine is, so the limit can be tight. Sorting the weights would make a build 110%.
 #
 # A deal may grow with the logarithm of the size, which is twice as much for the large table.
+# A boost is linear, so it has the same limit as building.
 set -eu
 
 small=512
@@ -31,7 +32,7 @@ status=0
 for shape in equal scattered rising falling one_giant long_chain; do
   small_before=0
   large_before=0
-  for stage in entries build draws find_cuts draws_at_cuts deals; do
+  for stage in entries build draws find_cuts draws_at_cuts deals boosts; do
     small_total=$(count $shape $small $stage)
     large_total=$(count $shape $large $stage)
     small_work=$((small_total - small_before))
