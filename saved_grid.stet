@@ -58,7 +58,7 @@ pub spec fn is_saved_grid(grid: [Column], weights: [Int], total: Int) -> Bool {
 
 // The first number in `0..limit` that passes a test. Proofs follow this far faster than they do
 // `find_where` on a `range_list`.
-spec fn first_below(limit: Int, passes: fn(Int) -> Bool) -> Int? {
+pub spec fn first_below(limit: Int, passes: fn(Int) -> Bool) -> Int? {
   decreases limit
   claim if result is some(first) { 0 <= first < limit and passes(first) }
   claim every number in 0..(result else limit) { not passes(number) }
