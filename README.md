@@ -1,5 +1,5 @@
 # alias_table
-A frozen table for repeated weighted choices, such as a game's loot drops or a load test's mix of requests. It holds items of any type, is built in linear time, and draws in constant time. It uses only integers, so the probabilities are exactly proportional to the weights. It can also deal several entries with no repeats.
+A frozen table for repeated weighted choices, such as a game's loot drops or a load test's mix of requests. It holds items of any type, is built in linear time, and draws in constant time. It uses only integers, so the probabilities are exactly proportional to the weights. It can also deal several entries with no repeats, and give you a new table with some entries boosted.
 
 Add it to a Stet project with `stet add PATH_TO_THIS_FOLDER local/alias_table`, and then:
 
@@ -23,6 +23,7 @@ The package has no randomness of its own. For draws that a seed repeats, pass `b
 | `draw_from_bits(next_word)` | Draws from a source of random u64s, such as `() => rng.next()`. It rejects the words that would cause bias, so its time is constant only on average. It never gives up on a source that's stuck on such a word. If you want a limit, make the source fail after so many words. |
 | `deal(count, leave_out, below)` | Returns `count` different positions in `items`, in the order picked, and none that's in `leave_out`. It calls `below` once for each. |
 | `deal_from_bits(count, leave_out, next_word)` | Deals from a source of random u64s, which it turns into numbers just as `draw_from_bits` does. |
+| `boost(positions, percent)` | Returns a new table of the same items, in which the entries at those positions count for that percentage of their weights. It copies the items, so it's only for those that can be copied. |
 | `size()`, `total` | The number of items and the sum of their weights, which are the two ranges. |
 | `items`, `weights` | What the table was built from, in order. Both are read-only. |
 
@@ -61,6 +62,33 @@ Before it asks your source for anything, a deal fails with the first `DealError`
 If your source fails, the deal fails with that same failure, and gives no partial answer. If the source itself deals, have it wrap a `DealError` in a type of your own, so that you can tell whose refusal it is.
 
 A deal's time and memory grow with `count` plus the size of `leave_out`, times the logarithm of the table's size, whatever the weights are. It keeps what it has removed in a hash map of its own, so the table doesn't change.
+
+## Boosting some entries
+For a weekend event, this gives swords and crowns 150 percent of their usual weight:
+
+```stet
+import local/alias_table { AliasTable }
+import random
+
+fn main() {
+  usual = AliasTable<Text>.new([("coin", 70), ("hat", 0), ("potion", 20), ("sword", 6), ("crown", 4)])
+  weekend = usual.boost([3, 4], 150)  // Positions count from 0.
+  Console.print("On the weekend: {weekend.weights}")  // This is 70, 0, 20, 9, 6.
+
+  var rng = random.new(1)
+  Console.print(weekend.draw(bound => rng.below(bound)))
+  Console.print("Afterward: {usual.weights}")  // This is still 70, 0, 20, 6, 4.
+}
+```
+
+200 percent doubles an entry against the others, 50 halves it, and 0 switches it off. Positions may come in any order, and an entry that's named twice is boosted once. The result is an ordinary table, which you can draw from, deal from or boost again. A boost's time is linear in the table's size plus the number of positions.
+
+**Nothing is rounded.** If a new weight wouldn't be whole, *every* weight is multiplied by the smallest whole number that makes them all whole, which is at most 100. So boosting the last of 70, 29, 1 to 150 percent gives 140, 58, 3, which has exactly the odds of 70, 29, 1.5. That can make a total overflow even below 100 percent, and boosts of boosts can get there quickly: from the weights 1, 1, the tenth boost of one entry to 99 percent is refused. Where you can, boost the usual table each time.
+
+A boost fails with the first of these that applies:
+1. `BoostError.negative_percent`.
+2. `BoostError.not_in_table(position)`, with the first such position in your list.
+3. `WeightError.zero_total` or `WeightError.total_overflows`, as `new` does for the new weights.
 
 ## With a 32-bit generator
 A program that gives `draw_from_bits` or `deal_from_bits` a source of u32s, u16s or u8s doesn't compile, and stet says that the type doesn't meet the trait `Word64`. Join two 32-bit values into each word:
@@ -104,6 +132,8 @@ Picture a grid with one column for each item, each as tall as the total weight. 
 
 For deals, a table also keeps a running sum for each 64 weights (running_sums.stet), which adds an eighth of a byte for each item, and 32 bytes for the table. saved_picks.stet says which entry each number picks, and deck.stet finds it by a binary search of those sums, less the weights that the deal has removed.
 
+saved_boost.stet says which weights a boost gives. boost.stet finds them with a greatest common divisor, and the new table is then built like any other.
+
 A draw from a large table, or from one of many small ones, mostly waits for memory. bench/load.stet times both.
 
 ## What's proved
@@ -119,10 +149,14 @@ A draw from a large table, or from one of many small ones, mostly waits for memo
 - A deal that succeeds has exactly `count` positions of the table, with no repeat, nothing that was left out and nothing of weight zero.
 - A deal is refused exactly as listed above, before it asks for anything. Otherwise it fails only if your source does. It passes on that very failure, and doesn't ask again.
 - `deal` always ends and never panics, for any count, any positions and any numbers in range. `deal_from_bits` doesn't panic on any words.
+- A boost is refused exactly as listed above. Otherwise the new table has the same items in the same order, and the weights that saved_boost.stet says, with the smallest multiplier.
+- A boosted table's weights are exactly in proportion to the old weights times their percentages. An entry has weight zero there only if it had before, or was boosted to 0 percent.
+- A boost to 100 percent, or of no positions, is never refused for its total. It gives the same weights and the same item in every cell, and so the same draws and deals.
+- `boost` always ends and never panics, for any percentage and any positions.
 
 ### Where the proofs stop
 - They count cells and words. The odds follow if your source is uniform and independent, which nothing here can check.
-- They're checked for items of type Int, and some for Text too. The code never looks inside an item. For its own items, your project can prove that nothing panics, with `must not panic`, that a draw's odds are exact, with `draws_are_exact`, and that a deal has only different, available entries. test/importer.sh does all three.
+- They're checked for items of type Int, and some for Text too. The code never looks inside an item. For its own items, your project can prove that nothing panics, with `must not panic`, that a draw's odds are exact, with `draws_are_exact`, that a deal has only different, available entries, and that a boost keeps a rare entry. test/importer.sh does all four.
 - The draws' and deals' claims are about the helpers that call your source. That nothing goes round those helpers or changes a number or a failure on its way, and that a draw or a deal doesn't panic, is proved for sources that give out the items of any list (proved.stet). What your own source does isn't covered.
 - `draw_from_bits` and `deal_from_bits` aren't proved to end, since a source can give rejected words forever.
 - They say nothing about time, or about running out of memory.
@@ -133,6 +167,7 @@ The compiler keeps a table from changing, since other code can't write its field
 - That saved seeds give the same draws as in earlier versions. tests/saved_seeds.tests has hashes of 216 tables' grids and draws, and test/bench_checksums.sh has the benchmark's checksums. Both were recorded before the package was tuned.
 - That building is linear and a draw is constant. test/instructions.sh checks that an item or a draw takes at most 5% more instructions in a table of 2^18 items than in one of 2^9, for six shapes of weights. It needs valgrind, and is skipped without it. test/large.stet checks that tables of a million items, and some of 16 million, are at most 50 times as slow for each item or draw as tables of 1,000. Only that looser check, with five shapes of weights, reaches tables that are too large to pack.
 - A deal's cost. test/instructions.sh checks that a small deal takes at most twice the instructions in a table of 2^18 items as in one of 2^9, and tests/deals.tests compares its memory in two sizes of table. test/large_deals.stet gives ten seconds to each deal of a million, and to 100,000 deals of five.
-- That the three rewards above are dealt. test/rewards_example.sh runs the example as it's written.
+- That a boost is linear. test/instructions.sh holds it to the same 5% as building, and test/large_boosts.stet gives ten seconds to each boost of a million entries.
+- What the three rewards and the weekend event above print. test/rewards_example.sh and test/weekend_example.sh run the examples as they're written.
 - That a narrow source doesn't compile. test/narrow_sources.sh tries u32, u16 and u8 in ten forms of source, for draws and deals, from a project that adds the package, and runs the 32-bit example above.
 - Items that are borrowed or can't be copied, words that come in a Box or a Frozen, and the errors' messages.

@@ -106,6 +106,13 @@ test "it's the multiplied total that may overflow, even below 100 percent" {
   expect table_of([1, 1 << 62]).boost([0], 50) fails :total_overflows
 }
 
+test "boosts of boosts stay exact until they overflow" {
+  var table = table_of([1, 1])
+  for _ in 0..9 { table = table.boost([0], 99) }
+  expect table.weights == [99.pow(9), 100.pow(9)]
+  expect table.boost([0], 99) fails :total_overflows
+}
+
 test "borrowed items can be boosted" {
   sentence: Text = "a longer"
   words = AliasTable.new(sentence.words().map(word => (word, Int(word.size))))
