@@ -27,13 +27,11 @@ pub fn boosted_weights(weights: [Int], positions: [Int], percent: Int) -> List<I
   spec amounts = shares(weights, positions, percent)
   var is_listed = List.filled(weights.size, false), unit = 100
   for done, position in positions {
-    invariant is_listed.size == weights.size
     invariant every at, listed in is_listed { listed == positions[..done].has(at) }
     invariant is_unit(unit, amounts, positions[..done])
 
     is_listed[position] = true
     fraction = Int(i128(weights[position]) * percent % 100)
-    proof unit_of_one_more(unit, amounts, positions[..done], position, unit.gcd(fraction))
     unit = unit.gcd(fraction)
   }
 

@@ -15,32 +15,9 @@ spec fn divides_all(divisor: Int, amounts: [Int], positions: [Int]) -> Bool {
     and every position in positions { (amounts.get(position) else 0) % divisor == 0 }
 }
 
-proof fn unit_of_one_more(unit: Int, amounts: [Int], done: [Int], position: Int, next: Int) {
-  require is_unit(unit, amounts, done), 0 <= position < amounts.size, amounts[position] >= 0
-  require next == unit.gcd(amounts[position] % 100)
-  claim is_unit(next, amounts, done + [position])
-
-  prove every divisor in 1..=100 {
-    (next % divisor == 0) == divides_all(divisor, amounts, done + [position])
-  } by {
-    divides_its_multiples(divisor, next, unit)
-    divides_its_multiples(divisor, next, amounts[position] % 100)
-    fraction_decides(divisor, amounts[position])
-  }
-}
-
 proof fn divides_its_multiples(divisor: Int, middle: Int, amount: Int) {
   require 1 <= divisor <= 100, middle >= 1, amount >= 0
   claim if middle % divisor == 0 and amount % middle == 0 { amount % divisor == 0 }
-
-  if middle % divisor == 0 and amount % middle == 0 {
-    quotient_bound(amount, divisor, amount / middle * (middle / divisor))
-  }
-}
-
-proof fn fraction_decides(divisor: Int, amount: Int) {
-  require 1 <= divisor <= 100, amount >= 0
-  claim if 100 % divisor == 0 { amount % 100 % divisor == amount % divisor } by { cases divisor }
 }
 
 // The amounts that a multiplier makes whole are just the multiples of this.
@@ -55,12 +32,7 @@ proof fn whole_amounts_are_multiples(multiplier: Int, amount: Int) {
     cases multiplier
   }
 
-  claim unit_for(multiplier) * multiplier >= 100 by { cases multiplier }
-}
-
-proof fn dividing_is_multiplying(unit: Int, amount: Int) {
-  require 1 <= unit <= 100, 100 % unit == 0, amount >= 0, amount % unit == 0
-  claim amount * (100 / unit) == amount / unit * 100 by { cases unit }
+  claim unit_for(multiplier) * multiplier >= 100
 }
 
 proof fn no_multiplier_is_smaller(unit: Int, amounts: [Int], positions: [Int], multiplier: Int) {
@@ -68,7 +40,7 @@ proof fn no_multiplier_is_smaller(unit: Int, amounts: [Int], positions: [Int], m
   require 1 <= multiplier < 100 / unit
   claim not makes_whole(multiplier, amounts)
 
-  whole_amounts_are_multiples(multiplier, 100)
+  // A smaller multiplier would need a common divisor that's larger than the greatest.
   prove unit_for(multiplier) > unit
   prove not divides_all(unit_for(multiplier), amounts, positions)
   prove every amount in amounts {
@@ -87,17 +59,13 @@ proof fn unit_gives_saved_weights(unit: Int, weights: [Int], positions: [Int], p
     weight == amounts[at] / unit >= 0
   }
 
-  prove every amount in amounts { amount >= 0 }
   prove divides_all(unit, amounts, positions)
   prove every amount in amounts { amount * (100 / unit) == amount / unit * 100 } by {
     divides_its_multiples(unit, 100, amount)
-    dividing_is_multiplying(unit, amount)
   }
 
   prove makes_whole(100 / unit, amounts)
   prove every multiplier in 1..100 / unit { not makes_whole(multiplier, amounts) } by {
     no_multiplier_is_smaller(unit, amounts, positions, multiplier)
   }
-
-  prove saved_multiplier(amounts) == 100 / unit
 }

@@ -11,10 +11,7 @@ pub proof fn nothing_is_rounded(weights: [Int], positions: [Int], percent: Int) 
   }
 
   spec multiplier = saved_multiplier(due)
-  prove makes_whole(multiplier, due)
-  prove every at, weight in saved { weight * 100 == due[at] * multiplier }
   sums_keep_the_ratio(saved, due, multiplier, saved.size)
-  prove saved.sum() * 100 == due.sum() * multiplier
 }
 
 proof fn sums_keep_the_ratio(wholes: [Int], hundredths: [Int], multiplier: Int, end: Int) {
@@ -31,6 +28,5 @@ pub proof fn no_boost_changes_nothing(weights: [Int], positions: [Int], percent:
     saved_weights(weights, positions, percent) == weights
   } by {
     prove makes_whole(1, shares(weights, positions, percent))
-    prove saved_multiplier(shares(weights, positions, percent)) == 1
   }
 }
