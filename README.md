@@ -137,28 +137,36 @@ saved_boost.stet says which weights a boost gives. boost.stet finds them with a 
 A draw from a large table, or from one of many small ones, mostly waits for memory. bench/load.stet times both.
 
 ## What's proved
-- Running through every column and height selects each item exactly `weight * size()` times (`draws_are_exact`), and an item of weight zero is never selected.
-- Each cell holds the item that saved_grid.stet says, which depends only on the weights and their order. That goes for tables of every size, packed or not, so the code can't move an item unless that definition changes too.
+**Building and drawing**
 - `new` fails exactly when a weight is negative, or the total is zero or overflows, and says which. Otherwise the table has the items and weights that it was given.
-- `draw` asks for a number below `size()` and then one below `total`, and returns the item in that cell.
-- `draw_from_bits` makes each of those numbers from the first word that it doesn't reject, and never gives up. Every number in a range comes from the same count of words (`scale_is_unbiased`).
-- A draw fails only if your source does. It passes on that very failure, and doesn't ask again.
-- `new` always ends and never panics, and the same goes for `item_at`, `index_at` and `draw` with numbers in range. `draw_from_bits` doesn't panic on any words.
-- A deal asks for one number for each pick, with the bounds that saved_picks.stet says, and returns the positions that it says. `deal_from_bits` makes those numbers as `draw_from_bits` does.
-- At every pick, running through the numbers in range selects each available entry exactly as many times as its weight, and no other entry (`picks_are_exact`).
+- Running through every column and height selects each entry exactly `weight * size()` times (`draws_are_exact`). An entry of weight zero is never selected.
+- Which entry a column and a height select depends only on the weights and their order, for tables of every size. It can't change unless the rule in saved_grid.stet does.
+- `draw` asks for a number below `size()` and then one below `total`, and returns the item that they select.
+
+**Dealing**
+- A deal is refused exactly when "Dealing without repeats" says, before it asks your source for anything. `deal` reports the first reason that applies.
 - A deal that succeeds has exactly `count` positions of the table, with no repeat, nothing that was left out and nothing of weight zero.
-- A deal is refused exactly as listed above, before it asks for anything. Otherwise it fails only if your source does. It passes on that very failure, and doesn't ask again.
-- `deal` always ends and never panics, for any count, any positions and any numbers in range. `deal_from_bits` doesn't panic on any words.
-- A boost is refused exactly as listed above. Otherwise the new table has the same items in the same order, and the weights that saved_boost.stet says, with the smallest multiplier.
-- A boosted table's weights are exactly in proportion to the old weights times their percentages. An entry has weight zero there only if it had before, or was boosted to 0 percent.
-- A boost to 100 percent, or of no positions, is never refused for its total. It gives the same weights and the same item in every cell, and so the same draws and deals.
-- `boost` always ends and never panics, for any percentage and any positions.
+- Each pick asks for one number below the sum of the available weights. It takes the first available entry at which their running sum exceeds that number.
+- At every pick, running through the numbers in range selects each available entry exactly as many times as its weight, and no other entry (`picks_are_exact`).
+
+**Boosting**
+- A boost is refused exactly as "Boosting some entries" says. Otherwise the new table has the same items in the same order.
+- The new weights are the old weights at their percentages, times the smallest whole number that makes them all whole. So the odds are exact, and only 0 percent switches an entry off.
+- A boost to 100 percent, or of no positions, is never refused for its total. It gives the same weights, and the same draws and deals from the same numbers.
+
+**Your source**
+- `draw_from_bits` and `deal_from_bits` make each number from the first word that they don't reject, and never give up. Every number in a range comes from the same count of words (`scale_is_unbiased`).
+- A draw, or a deal that isn't refused, fails only if your source does. It passes on that very failure, and doesn't ask again.
+
+**Panics and endless loops**
+- No weights, counts, positions, percentages or words cause a panic, and nor do numbers in range.
+- `new`, `item_at`, `index_at`, `draw`, `deal` and `boost` always end. `draw_from_bits` and `deal_from_bits` may not, since a source can give rejected words forever.
 
 ### Where the proofs stop
-- They count cells and words. The odds follow if your source is uniform and independent, which nothing here can check.
-- They're checked for items of type Int, and some for Text too. The code never looks inside an item. For its own items, your project can prove that nothing panics, with `must not panic`, that a draw's odds are exact, with `draws_are_exact`, that a deal has only different, available entries, and that a boost keeps a rare entry. test/importer.sh does all four.
-- The draws' and deals' claims are about the helpers that call your source. That nothing goes round those helpers or changes a number or a failure on its way, and that a draw or a deal doesn't panic, is proved for sources that give out the items of any list (proved.stet). What your own source does isn't covered.
-- `draw_from_bits` and `deal_from_bits` aren't proved to end, since a source can give rejected words forever.
+- The odds are exact only if your source is uniform and independent, which nothing here can check.
+- The rules about sources are proved for one that gives out any list of numbers or words, and then fails (proved.stet). They don't cover what your own source does, such as panicking or never returning.
+- Two things are only tested: that `draw_from_bits` makes its numbers for the same two ranges as `draw`, and that `deal_from_bits` reports the same reason for a refusal as `deal`.
+- The proofs are checked for items of type Int, and some for Text too, though the code never looks inside an item. For its own items, your project can prove that nothing panics, that a draw's odds are exact, that a deal has only different, available entries, and that a boost keeps a rare entry. test/importer.sh shows how.
 - They say nothing about time, or about running out of memory.
 
 The compiler keeps a table from changing, since other code can't write its fields and no method edits it. A number's range is checked at run time, on every call.
