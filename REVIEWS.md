@@ -23,3 +23,19 @@ Two slips, made in a scratch copy, passed `stet prove`, though README.md said th
 - `draw_from_bits` uses the wrong ranges, with `@draw(bound => uniform.below(min(bound, 1000), () => next_word().word()))` as its body.
 
 `stet prove` prints that it doesn't build some lines of `deal`'s loop, but it does prove the loop: a wrong pick there was refused.
+
+## 2027-01-07, of 2540a18
+**No bug was found.** This review looked where the one above didn't, and that one's three questions for the owner are still open.
+
+### What was tried
+The calls were made from a separate project that adds the package.
+- **The edges of each entry.** 3,000 tables of 1 to 1,025 entries were built to have a chosen total, such as 2^23, 2^32 ± 1, 2^53 ± 1 or 2^63 - 1, many with ties or near ties. Their 2.4 million cells at the ends of a column or beside its cut matched a model in Python. So did deals and draws from words that were aimed at an entry's first or last number, with 24,000 rejected words among them. The answers were the same in plain, `--dev`, `--min`, `--no-avx512`, release, JavaScript and WASI builds.
+- **The two things that README.md says are only tested.** `draw_from_bits` used the right ranges in all those tables. `deal_from_bits` gave the same answer or refusal as `deal` for 729 mixes of counts and positions, from -2^63 to 2^63 - 1.
+- **Hidden copies.** A table that's kept in one record with its generator, or in a Map, isn't copied by a draw, and nor is an item of 10 MB. A deal from such a record took about as long with 200,000 entries as with 1,000.
+- **Several callers at once.** 2,000 parallel boosts, deals and draws from one table gave what they give in turn. So did 50 tasks whose sources wait in the middle of a deal.
+- **Ways round the checks.** None of these compiles: reading a table from JSON or bytes, `AliasTable { ..table, total: 5 }`, taking its `items`, declaring `u32 is Word64`, a float or u64 weight, or a source that edits `leave_out`. Weights that are u8s add up without wrapping.
+- **Items with a cleanup** are each dropped once, whether the table is built or refused for any of its three reasons.
+- **README.md's figures.** The 17 in 20, the 5 in 12, the tenth boost to 99 percent and the advice on `fn() -> any Word64` are right. Measured memory was near the bytes for each item that it gives. Dealing a whole table took 2 s for a million entries, and 27 s for 8 million.
+
+### For the owner to know
+`stet publish` passes, but reports `malformed-claim` in alias_table.stet, deck.stet, heavy_set.stet and packed.stet, where a type's claim or a `proved require` uses a spec function from proofs/. It says that programs that trust the package will therefore have to prove the claims that they rely on for themselves. No answer is affected, and `stet prove deps` passed in a user's project, in 54 s. It also notes that there's no LICENSE file.
