@@ -251,6 +251,19 @@ test "draw_from_bits skips a biased word, and takes a column and then a height" 
 
 fn rare_crown() -> AliasTable<Text> { AliasTable.new([("crown", 1), ("coin", 999)]) }
 
+test "draw_from_bits makes its height for the whole of the total" {
+  loot = AliasTable<Text>.new([("crown", 1), ("coin", 1999)])
+  (height_word, expected) = each((u64(1) << 54, "crown"), (u64(5) << 52, "coin"))
+  words = [1, height_word]
+  var used = 0
+  item = loot.draw_from_bits(() => {
+    used += 1
+    words[used - 1]
+  })
+
+  expect item == expected and used == 2
+}
+
 test "a u64 that would fit in 32 bits is a good word" {
   loot = rare_crown()
   var used = 0

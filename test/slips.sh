@@ -1,0 +1,35 @@
+#!/bin/sh
+# `draw_from_bits` and `deal_from_bits` only hand their work on, so a slip in one of them would get
+# past the claims of the functions that they call. Each slip here has to fail the proofs.
+set -eu
+
+folder=$(mktemp -d)
+trap 'rm -rf "$folder"' EXIT
+cp -R ./*.stet proofs "$folder"
+right=$PWD/alias_table.stet
+cd "$folder"
+
+# Edits alias_table.stet by the sed script $2, which should break a claim in proved.stet's $1.
+status=0
+slip() {
+  sed "$2" "$right" > alias_table.stet
+  if cmp -s "$right" alias_table.stet || ! stet check --quiet; then
+    echo "This should apply and compile: $2"
+    status=1
+  elif stet prove "$1" > log 2>&1 || ! grep -Eq '^proved.stet:[0-9]+: (not proved|false)' log; then
+    echo "This should fail the proofs: $2"
+    cat log
+    status=1
+  fi
+}
+
+# Gives `draw_from_bits` a body that makes a number below $1 where it should use `bound`.
+wrong_range() {
+  slip draw_from_words \
+    "s/^  @draw_from_u64s(.*/  @draw(bound => uniform.below($1, () => next_word().word()))/"
+}
+
+wrong_range 'min(bound, 1000)'
+wrong_range 'if bound == @total { bound } else { 1 }'
+
+exit $status
