@@ -19,6 +19,7 @@
 13. A deal's time and memory grow at most with the count plus the number of positions left out, times the logarithm of the table's size, whatever the weights are.
 14. A boost to 100 percent, or of no positions, gives the same draws and deals as the old table, from the same numbers.
 15. No percentage and no positions to boost crash my program.
+16. `draw_from_bits` makes its numbers for the same two ranges as `draw`.
 
 ## Other rules
 - Weights "would overflow" only when their total is above 2^63 - 1, however many items there are.

@@ -141,7 +141,7 @@ A draw from a large table, or from one of many small ones, mostly waits for memo
 - `new` fails exactly when a weight is negative, or the total is zero or overflows, and says which. Otherwise the table has the items and weights that it was given.
 - Running through every column and height selects each entry exactly `weight * size()` times (`draws_are_exact`). An entry of weight zero is never selected.
 - Which entry a column and a height select depends only on the weights and their order, for tables of every size. It can't change unless the rule in saved_grid.stet does.
-- `draw` asks for a number below `size()` and then one below `total`, and returns the item that they select.
+- `draw` asks for a number below `size()` and then one below `total`, and returns the item that they select. `draw_from_bits` makes its numbers for the same two ranges, and returns the same item.
 
 **Dealing**
 - A deal is refused exactly when "Dealing without repeats" says, before it asks your source for anything. `deal` reports the first reason that applies.
@@ -165,7 +165,7 @@ A draw from a large table, or from one of many small ones, mostly waits for memo
 ### Where the proofs stop
 - The odds are exact only if your source is uniform and independent, which nothing here can check.
 - The rules about sources are proved for one that gives out any list of numbers or words, and then fails (proved.stet). They don't cover what your own source does, such as panicking or never returning.
-- Two things are only tested: that `draw_from_bits` makes its numbers for the same two ranges as `draw`, and that `deal_from_bits` reports the same reason for a refusal as `deal`.
+- It's only tested that `deal_from_bits` reports the same reason for a refusal as `deal`.
 - The proofs are checked for items of type Int, and some for Text too, though the code never looks inside an item. For its own items, your project can prove that nothing panics, that a draw's odds are exact, that a deal has only different, available entries, and that a boost keeps a rare entry. test/importer.sh shows how.
 - They say nothing about time, or about running out of memory.
 

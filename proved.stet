@@ -40,6 +40,11 @@ pub fn draw_from_words(table: AliasTable<Int>, words: [u64], edit asked: Size) -
   claim uniform.read_word.calls.size == asked
   claim every at, call in uniform.read_word.calls { call.result == words.get(at) }
 
+  // It makes its numbers for the same two ranges as `draw`.
+  claim before uniform.below(bound) {
+    bound == if uniform.below never called { table.size() } else { table.total }
+  }
+
   claim fails == (asked > words.size)
   claim if succeeds {
     uniform.below.calls.map(call => call.result) is [some(column), some(height)]
