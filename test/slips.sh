@@ -32,4 +32,14 @@ wrong_range() {
 wrong_range 'min(bound, 1000)'
 wrong_range 'if bound == @total { bound } else { 1 }'
 
+# Makes $1 the first line of `deal_from_bits`.
+wrong_refusal() {
+  slip deal_from_words "s/^  @deal(count, leave_out, bound => uniform.below(/  $1\\
+&/"
+}
+
+wrong_refusal 'if count > @size() { fail DealError.too_few_available(@size()) }'
+wrong_refusal 'if count < 0 and leave_out.size > 0 { fail DealError.not_in_table(leave_out[0]) }'
+wrong_refusal 'if count >= 0 and leave_out.has(-1) { fail DealError.not_in_table(-1) }'
+
 exit $status

@@ -195,6 +195,25 @@ test "deal_from_bits reads no word if it's refused or empty, and none after a fa
   expect calls == 2
 }
 
+test "deal_from_bits reports the refusal that deal does, even for more than the table's size" {
+  table = table_of([70, 0, 20, 6, 4])
+  (count, leave_out, due) = each<(Int, List<Int>, DealError)>(
+    (6, [], :too_few_available(4)),
+    (6, [0, 0], :too_few_available(3)),
+    (6, [2, 7, -1], :not_in_table(7)),
+    (-1, [7], :negative_count),
+  )
+
+  var calls = 0
+  expect table.deal_from_bits(count, leave_out, () => {
+    calls += 1
+    u64(1)
+  }) fails refusal and refusal == due
+
+  expect calls == 0
+  expect replay(table, count, leave_out, []) fails refusal and refusal == due
+}
+
 test "deal_from_bits makes the numbers that a draw would" (seed: Int) {
   // The total rejects a quarter of all words.
   table = table_of([1 << 60, 7, 0, 1 << 61, 1, 3 << 60])
