@@ -20,6 +20,7 @@
 14. A boost to 100 percent, or of no positions, gives the same draws and deals as the old table, from the same numbers.
 15. No percentage and no positions to boost crash my program.
 16. `draw_from_bits` makes its numbers for the same two ranges as `draw`.
+17. `deal_from_bits` refuses just what `deal` refuses, for the same reason.
 
 ## Other rules
 - Weights "would overflow" only when their total is above 2^63 - 1, however many items there are.

@@ -144,7 +144,7 @@ A draw from a large table, or from one of many small ones, mostly waits for memo
 - `draw` asks for a number below `size()` and then one below `total`, and returns the item that they select. `draw_from_bits` makes its numbers for the same two ranges, and returns the same item.
 
 **Dealing**
-- A deal is refused exactly when "Dealing without repeats" says, before it asks your source for anything. `deal` reports the first reason that applies.
+- A deal is refused exactly when "Dealing without repeats" says, before it asks your source for anything. `deal` and `deal_from_bits` both report the first reason that applies, with its position or its number available.
 - A deal that succeeds has exactly `count` positions of the table, with no repeat, nothing that was left out and nothing of weight zero.
 - Each pick asks for one number below the sum of the available weights. It takes the first available entry at which their running sum exceeds that number.
 - At every pick, running through the numbers in range selects each available entry exactly as many times as its weight, and no other entry (`picks_are_exact`).
@@ -165,7 +165,6 @@ A draw from a large table, or from one of many small ones, mostly waits for memo
 ### Where the proofs stop
 - The odds are exact only if your source is uniform and independent, which nothing here can check.
 - The rules about sources are proved for one that gives out any list of numbers or words, and then fails (proved.stet). They don't cover what your own source does, such as panicking or never returning.
-- It's only tested that `deal_from_bits` reports the same reason for a refusal as `deal`.
 - The proofs are checked for items of type Int, and some for Text too, though the code never looks inside an item. For its own items, your project can prove that nothing panics, that a draw's odds are exact, that a deal has only different, available entries, and that a boost keeps a rare entry. test/importer.sh shows how.
 - They say nothing about time, or about running out of memory.
 

@@ -81,8 +81,8 @@ pub fn deal_from_numbers(
     bound == saved_bound(table.weights, leave_out, alias_table.numbers_given())
   }
 
-  claim if is_refused(table.weights, count, leave_out) {
-    fails DealError(_) and asked == 0
+  claim if first_refusal(table.weights, count, leave_out) is some(due) {
+    fails DealError(refusal) and refusal == due and asked == 0
   } else if next_number failed _ {
     fails RanOut { call } and call == asked
   } else {
@@ -125,8 +125,8 @@ pub fn deal_from_words(
     bound == saved_bound(table.weights, leave_out, alias_table.numbers_given())
   }
 
-  claim if is_refused(table.weights, count, leave_out) {
-    fails DealError(_) and asked == 0
+  claim if first_refusal(table.weights, count, leave_out) is some(due) {
+    fails DealError(refusal) and refusal == due and asked == 0
   } else if asked > words.size {
     fails RanOut { call } and call == asked == words.size + 1
   } else {
@@ -151,8 +151,13 @@ spec fn last_word_is_from(words: [u64]) -> Bool {
       and words.get(uniform.read_word.calls.size - 1) == word)
 }
 
-spec fn is_refused(weights: [Int], count: Int, leave_out: [Int]) -> Bool {
-  count < 0
-    or (any position in leave_out { position < 0 or position >= weights.size })
-    or available_weights(weights, leave_out).count(weight => weight > 0) < count
+// Both deals are held to this, so they refuse the same calls for the same reason.
+spec fn first_refusal(weights: [Int], count: Int, leave_out: [Int]) -> DealError? {
+  if count < 0 { return :negative_count }
+  if leave_out.find_where(position => position < 0 or position >= weights.size) is some(first) {
+    return :not_in_table(leave_out[first])
+  }
+
+  available = available_weights(weights, leave_out).count(weight => weight > 0)
+  if available < count { :too_few_available(available) } else { none }
 }
