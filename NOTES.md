@@ -1,7 +1,7 @@
 # Notes
 
 ## Open questions
-- What should a boost do when a new weight isn't whole, as with 150 percent of 1? The ticket has no such case. Rounding would change the odds, and could switch a rare entry off, where SPEC.md says that nothing is lost to rounding. It isn't among the ticket's refusals either. So every weight is multiplied by the smallest whole number that makes them all whole: 70, 29, 1 becomes 140, 58, 3. The price is a total up to 100 times as large, which can overflow, even at a percentage below 100. Saved seeds will depend on this choice, so any change has to come before users have it.
+There are none.
 
 ## Rules that must always hold
 1. If I run through every pair of numbers that a table takes, each item comes up exactly in proportion to its weight.
@@ -21,6 +21,7 @@
 15. No percentage and no positions to boost crash my program.
 16. `draw_from_bits` makes its numbers for the same two ranges as `draw`.
 17. `deal_from_bits` refuses just what `deal` refuses, for the same reason.
+18. A boost multiplies every weight by the smallest whole number that makes them all whole. Overflow is judged on the multiplied total, even if rounded weights would fit. My saved seeds may rely on both.
 
 ## Other rules
 - Weights "would overflow" only when their total is above 2^63 - 1, however many items there are.
@@ -39,6 +40,6 @@
 - For the sake of deals, a table may hold one more byte for each entry, plus a small fixed amount, and may take a tenth longer to build.
 - A boost gives a new table with copies of the same items, in the same order. Each listed entry counts for exactly that percentage of its old weight, and every other for 100 percent of its own. The percentage has no upper limit.
 - Positions to boost may come in any order, repeat, and name entries of weight zero. An entry that's named twice is boosted once.
-- A boost's weights are multiplied only if one wouldn't be whole, and are never divided by a common factor. Rule 7 covers them, since they decide which numbers select which item.
-- A boost is refused for the first of these that applies: a negative percentage (even with no positions), a position that isn't in the table (the first in the list), or a new total that's zero or overflows. That's the total after any multiplying, and its failure is the same as building's.
+- A boost's weights are never divided by a common factor. Rule 7 covers them, since they decide which numbers select which item.
+- A boost is refused for the first of these that applies: a negative percentage (even with no positions), a position that isn't in the table (the first in the list), or a new total that's zero or overflows. That last failure is the same as building's.
 - A boost's time is linear in the table's size plus the number of positions.

@@ -104,6 +104,14 @@ test "weights that wouldn't be whole are all multiplied, by as little as will do
 test "it's the multiplied total that may overflow, even below 100 percent" {
   expect table_of([1, (1 << 62) - 1]).boost([0], 50).total == Int.max_value()
   expect table_of([1, 1 << 62]).boost([0], 50) fails :total_overflows
+  expect table_of([1 << 62, 1]).boost([1], 50) fails :total_overflows
+  expect table_of([1 << 62, 2]).boost([1], 50).weights == [1 << 62, 1]
+}
+
+test "undoing a boost doesn't undo its multiplying" {
+  halved = table_of([70, 29, 1]).boost([2], 50)
+  expect halved.weights == [140, 58, 1]
+  expect halved.boost([2], 200).weights == [140, 58, 2]
 }
 
 test "boosts of boosts stay exact until they overflow" {
