@@ -27,7 +27,7 @@ The package has no randomness of its own. For draws that a seed repeats, pass `b
 | `size()`, `total` | The number of items and the sum of their weights, which are the two ranges. |
 | `items`, `weights` | What the table was built from, in order. Both are read-only. |
 
-The probabilities are exact if your numbers are uniform and independent, so don't make them with `%`. Each word for `draw_from_bits` or `deal_from_bits` needs all 64 bits to be random.
+The probabilities are exact if your numbers are uniform and independent, so don't make them with `%`. Each word for `draw_from_bits` or `deal_from_bits` needs all 64 bits to be random. The compiler catches only some sources that have fewer, so if any of your words come from a 32-bit generator, read "With a 32-bit generator".
 
 A number outside its range is a bug in the caller, and panics. A draw borrows its item from the table, and copies nothing.
 
@@ -121,6 +121,41 @@ The check goes by the type alone, so **it can't catch a narrow value that your o
 
 A source has to say that its values are u64s. Write `() => u64(0)` and not `() => 0`, and make a source that only ever fails a function that's declared `-> u64`.
 
+### A source that mixes u64s with a 32-bit generator
+**The check also misses a source that has a u64 on one path and a u32 on another,** for draws and deals alike. You needn't write a conversion or declare a type. Stet widens the u32 to match the u64, so the whole source counts as u64s. If `saved` is a list of u64s, both of these compile, and both are wrong:
+- `() => saved.pop() else next32(edit rng)`
+- `() => if saved.pop() is some(word) { word } else { next32(edit rng) }`
+
+Once `saved` is empty, the top half of every word is zero. With crown 1 and coin 999, every draw and every deal of one then gives the crown.
+
+Make every path give 64 random bits, by joining two 32-bit values on the path that uses the generator:
+
+```stet
+import local/alias_table { AliasTable }
+import random { Rng }
+
+// This stands in for your own generator.
+fn next32(edit rng: Rng) -> u32 { u32.wrap(rng.next()) }
+
+fn next64(edit rng: Rng) -> u64 {
+  high = next32(edit rng)
+  low = next32(edit rng)
+  (u64(high) << 32) | u64(low)
+}
+
+fn main() {
+  loot = AliasTable<Text>.new([("crown", 1), ("coin", 999)])
+  var saved = List<u64>()  // The words to replay, with the next one last.
+  var rng = random.new(1), drawn = 0, dealt = 0
+  for _ in 0..100_000 {
+    if loot.draw_from_bits(() => saved.pop() else next64(edit rng)) == "crown" { drawn += 1 }
+    if loot.deal_from_bits(1, [], () => saved.pop() else next64(edit rng)) == [0] { dealt += 1 }
+  }
+
+  Console.print("{drawn} crowns drawn, and {dealt} dealt")  // Each is about 100.
+}
+```
+
 ## How it works
 Picture a grid with one column for each item, each as tall as the total weight. An item of weight `w` gets exactly `w * size()` cells, and no column holds more than two items, so a draw is one comparison. saved_grid.stet says which item belongs in each cell, columns.stet is the plain way to fill the grid, and packed.stet fills the same grid faster and in less room.
 
@@ -176,5 +211,5 @@ The compiler keeps a table from changing, since other code can't write its field
 - A deal's cost. test/instructions.sh checks that a small deal takes at most twice the instructions in a table of 2^18 items as in one of 2^9, and tests/deals.tests compares its memory in two sizes of table. test/large_deals.stet gives ten seconds to each deal of a million, and to 100,000 deals of five.
 - That a boost is linear. test/instructions.sh holds it to the same 5% as building, and test/large_boosts.stet gives ten seconds to each boost of a million entries.
 - What the three rewards and the weekend event above print. test/rewards_example.sh and test/weekend_example.sh run the examples as they're written.
-- That a narrow source doesn't compile. test/narrow_sources.sh tries u32, u16 and u8 in ten forms of source, for draws and deals, from a project that adds the package, and runs the 32-bit example above.
+- That a narrow source doesn't compile. test/narrow_sources.sh tries u32, u16 and u8 in ten forms of source, for draws and deals, from a project that adds the package, and runs the 32-bit example above. test/mixed_sources.sh runs the example of a mixed source, both as it's written and in the two wrong forms.
 - Items that are borrowed or can't be copied, words that come in a Box or a Frozen, and the errors' messages.

@@ -144,7 +144,8 @@ Frozen<W: Word64 + Owned> is Word64 {
 }
 
 // Draws an item from raw bits, with no bias. `next_word` has to return a u64 of 64 uniform random
-// bits, and a source of a narrower type doesn't compile.
+// bits, and a source of a narrower type doesn't compile. One that has a u64 on one path and a u32
+// on another does compile, and skews the odds, so join two u32s on that path.
 //
 // This takes constant time only on average, since it rejects words that would favor some items. It
 // usually takes two words, and a source that's stuck on a rejected one makes it loop forever. For a
