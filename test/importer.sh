@@ -1,6 +1,8 @@
 #!/bin/sh
 # A project that adds this package proves what it relies on for itself, and may assume less than the
 # package's own proofs do. So `stet prove` can pass here while a user's release is rejected.
+#
+# Given a release's tar file, this adds that instead, and trusts it. slow/release.sh does so.
 set -eu
 
 package=$PWD
@@ -8,7 +10,11 @@ folder=$(mktemp -d)
 trap 'rm -rf "$folder"' EXIT
 stet new "$folder/user" tool empty
 cd "$folder/user"
-stet add "$package" local/alias_table
+stet add "${1:-$package}" local/alias_table
+if [ $# -gt 0 ]; then
+  sed 's/^package .*/& trusted/' package.stet > "$folder/entries"
+  mv "$folder/entries" package.stet
+fi
 
 # Proves the program that's on standard input.
 prove() {
