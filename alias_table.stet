@@ -8,7 +8,7 @@
 
 pub module
 
-part proofs/draws
+part lemmas/draws
 
 import ./boost { boosted_weights }
 import ./columns { Column, cells_as_alias, is_exact }

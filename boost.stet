@@ -4,7 +4,7 @@
 // largest unit that divides them all, and 100 too. So if every new weight is whole, the unit is 100
 // hundredths, and the entries that aren't boosted keep their weights.
 
-part proofs/boost
+part lemmas/boost
 
 must not panic
 

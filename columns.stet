@@ -4,7 +4,7 @@
 // makes `size * total` cells, of which an item is due `size * weight`: a whole number, so nothing
 // is rounded. An item is light if it's due less than one column, and heavy otherwise.
 
-part proofs/columns
+part lemmas/columns
 
 import ./saved_grid { is_saved_grid, is_saved_so_far }
 

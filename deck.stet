@@ -4,7 +4,7 @@
 // Fenwick tree of the removed weights, kept in a Map so that an untouched node costs nothing.
 // Finding or removing an entry visits at most one node for each bit of the table's size.
 
-part proofs/deck
+part lemmas/deck
 
 must not panic
 

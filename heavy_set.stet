@@ -1,6 +1,6 @@
 // Which of a table's items are heavy, as one bit for each.
 
-part proofs/heavy_set
+part lemmas/heavy_set
 
 import masks
 import ./columns { due }

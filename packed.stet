@@ -5,7 +5,7 @@
 // exact cut can be recovered: a light item's is the cells that it's due, and the heavy items' are
 // kept on the side.
 
-part proofs/packed
+part lemmas/packed
 
 // Each function here and in the imports rules out its own panics, whoever calls it. A user's proof
 // needs that to know that a draw returns.

@@ -1,7 +1,7 @@
 // Says which weights a boost gives. Saved seeds rely on this, since a table's draws and deals
 // depend on its very weights, so it must never change. Claims show that the code agrees with it.
 
-part proofs/saved_boost
+part lemmas/saved_boost
 
 import ./saved_grid { first_below }
 

@@ -5,7 +5,7 @@
 // large. Both are used up in the order of the entries. So the amounts that are still to come tell
 // which heavy item is giving its cells away when a light item's turn comes.
 
-part proofs/saved_grid
+part lemmas/saved_grid
 
 import ./columns { Column, due, shortfall, surplus }
 

@@ -1,7 +1,7 @@
 // Says which entry each pick of a deal selects, in terms of the weights alone. Saved seeds rely on
 // this, so it must never change. Claims show that the code agrees with it.
 
-part proofs/saved_picks
+part lemmas/saved_picks
 
 // The weights, with a zero at each position that's been left out or picked.
 pub spec fn available_weights(weights: [Int], gone: [Int]) -> [Int] {

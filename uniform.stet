@@ -1,6 +1,6 @@
 // Turns random 64-bit words into numbers in a range, without the bias of `word % bound`.
 
-part proofs/uniform
+part lemmas/uniform
 
 // Returns a uniform number in `0..bound`, if the words are uniform and independent. Under half of
 // all words are rejected, so it takes fewer than two on average, though there's no limit.

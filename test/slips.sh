@@ -5,7 +5,7 @@ set -eu
 
 folder=$(mktemp -d)
 trap 'rm -rf "$folder"' EXIT
-cp -R ./*.stet proofs "$folder"
+cp -R ./*.stet lemmas proofs "$folder"
 right=$PWD/alias_table.stet
 cd "$folder"
 

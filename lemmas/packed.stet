@@ -1,5 +1,5 @@
 // Why packed columns are exact. The proof follows the plain columns that the sweep's words stand
-// for, and those are exact for the same reason as in proofs/columns.stet.
+// for, and those are exact for the same reason as in lemmas/columns.stet.
 //
 // These spec functions avoid calling ordinary code, even `u64.max_value()`. A user's project can't
 // assume that such a call returns, and then can't rule out panics. test/importer.sh checks that.
