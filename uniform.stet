@@ -62,5 +62,12 @@ pub proof fn scale_is_unbiased(bound: Int, number: Int) {
     words_form_a_run(bound, number, word)
   }
 
+  // The two tests pass as many words. Only `stet publish` needs to be told this.
+  count_same(
+    range_list(0, word_count()),
+    word => scale(u64(word), bound) == number,
+    word => first <= word < end,
+  )
+
   count_run(first, end, word_count())
 }

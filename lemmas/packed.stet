@@ -145,9 +145,10 @@ proof fn top_up_donor(
   spare: Int,
   next: Size,
 ) {
-  require is_sweeping(plain, weights, total, done, donor, spare),
-    spare < 0,
-    total <= Int.max_value()
+  require is_sweeping(plain, weights, total, done, donor, spare)
+
+  // The lower bounds follow from the line above, but `stet publish` needs them to be written out.
+  require -total <= spare < 0, 1 <= total <= Int.max_value()
   require 0 <= done <= weights.size, donor < next < weights.size, due(weights, next) >= total
   require every item in donor + 1..next { due(weights, item) < total }
 
