@@ -92,6 +92,9 @@ pub fn Deck.position_at(self, number: Int) -> Int {
 pub fn Deck.remove(edit self, position: Int) {
   proved require 0 <= position < @available.size, @available[position] > 0
   claim @weights == old @weights and @available == (old @available).with_item_at(position, 0)
+
+  // A project that trusts the package needs this to see that a pick's bound is above zero.
+  claim @size == old @size - 1
   claim never panics
   claim terminates
 

@@ -113,10 +113,8 @@ pub fn deal_from_words(
 ) -> List<Int> fails DealError | RanOut {
   require asked == 0
 
-  // The words that `uniform.below` reads are just the source's, in order.
+  // Only `uniform.below` reads the source. `deal_reads_words_in_order` says which words it gets.
   claim uniform.read_word.calls.size == asked
-  claim before uniform.read_word { last_word_is_from(words) }
-  claim if succeeds { last_word_is_from(words) }
 
   // The numbers that `ask` returns are just those that `uniform.below` makes, for the same bounds.
   claim alias_table.ask.calls.size == uniform.below.calls.size
@@ -136,6 +134,30 @@ pub fn deal_from_words(
   }
 
   claim never panics
+
+  table.deal_from_bits(count, leave_out, () => {
+    invariant asked <= words.size
+
+    asked += 1
+    words.get(asked - 1) else fail RanOut { call: asked }
+  })
+}
+
+// This makes the same call as `deal_from_words`. With all their claims on one function, `stet
+// publish` can't prove them for any importer.
+pub fn deal_reads_words_in_order(
+  table: AliasTable<Int>,
+  count: Int,
+  leave_out: [Int],
+  words: [u64],
+  edit asked: Size,
+) -> List<Int> fails DealError | RanOut {
+  require asked == 0
+
+  // The words that `uniform.below` reads are just the source's, in order.
+  claim uniform.read_word.calls.size == asked
+  claim before uniform.read_word { last_word_is_from(words) }
+  claim if succeeds { last_word_is_from(words) }
 
   table.deal_from_bits(count, leave_out, () => {
     invariant asked <= words.size
