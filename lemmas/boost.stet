@@ -60,6 +60,8 @@ proof fn unit_gives_saved_weights(unit: Int, weights: [Int], positions: [Int], p
   }
 
   prove divides_all(unit, amounts, positions)
+
+  // Multiplying by `100 / unit` and dividing by 100 is the same as dividing by the unit.
   prove every amount in amounts { amount * (100 / unit) == amount / unit * 100 } by {
     divides_its_multiples(unit, 100, amount)
   }
