@@ -22,6 +22,7 @@ There are none.
 16. `draw_from_bits` makes its numbers for the same two ranges as `draw`.
 17. `deal_from_bits` refuses just what `deal` refuses, for the same reason.
 18. A boost multiplies every weight by the smallest whole number that makes them all whole. Overflow is judged on the multiplied total, even if rounded weights would fit. My saved seeds may rely on both.
+19. Programs that trust a release that I publish can assume its claims.
 
 ## Other rules
 - Weights "would overflow" only when their total is above 2^63 - 1, however many items there are.

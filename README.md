@@ -197,10 +197,15 @@ A draw from a large table, or from one of many small ones, mostly waits for memo
 - No weights, counts, positions, percentages or words cause a panic, and nor do numbers in range.
 - `new`, `item_at`, `index_at`, `draw`, `deal` and `boost` always end. `draw_from_bits` and `deal_from_bits` may not, since a source can give rejected words forever.
 
+### Using the proofs in your project
+A published release carries its proofs. `stet publish` proves every claim for any importer, and none is made an exception. To assume them, add `trusted` to the end of the package's line in your package.stet. `stet prove` then lists the package under "Assumed". That works for a copy of this folder too, since package.proved has the record.
+
+Trusting a package takes its author's word, and also gives it all of your program's access, though this one uses none. If you don't trust it, or your version of Stet isn't the one that it was published with, your project proves the claims that it relies on for itself. Either way, Stet may check some things again for your own items and sources, as it does under `must not panic`.
+
 ### Where the proofs stop
 - The odds are exact only if your source is uniform and independent, which nothing here can check.
 - The rules about sources are proved for one that gives out any list of numbers or words, and then fails (proved.stet). They don't cover what your own source does, such as panicking or never returning.
-- The proofs are checked for items of type Int, and some for Text too, though the code never looks inside an item. For its own items, your project can prove that nothing panics, that a draw's odds are exact, that a deal has only different, available entries, and that a boost keeps a rare entry. test/importer.sh shows how.
+- `stet prove` checks the proofs here for items of type Int, and some for Text too, though the code never looks inside an item. Those about sources are only for Ints. For its own items, your project can prove that nothing panics, that a draw's odds are exact, that a deal has only different, available entries, and that a boost keeps a rare entry. test/importer.sh shows how, and also proves the ranges of `draw_from_bits` and why `deal_from_bits` refuses a count.
 - They say nothing about time, or about running out of memory.
 
 The compiler keeps a table from changing, since other code can't write its fields and no method edits it. A number's range is checked at run time, on every call.
@@ -212,4 +217,11 @@ The compiler keeps a table from changing, since other code can't write its field
 - That a boost is linear. test/instructions.sh holds it to the same 5% as building, and test/large_boosts.stet gives ten seconds to each boost of a million entries.
 - What the three rewards and the weekend event above print. test/rewards_example.sh and test/weekend_example.sh run the examples as they're written.
 - That a narrow source doesn't compile. test/narrow_sources.sh tries u32, u16 and u8 in ten forms of source, for draws and deals, from a project that adds the package, and runs the 32-bit example above. test/mixed_sources.sh runs the example of a mixed source, both as it's written and in the two wrong forms.
+- That the proofs would catch a slip in `draw_from_bits` or `deal_from_bits`. test/slips.sh tries two wrong ranges and three wrong refusals.
+- That a release carries its proofs. slow/release.sh publishes one to a temporary folder, and makes test/importer.sh's proofs in a project that trusts it.
 - Items that are borrowed or can't be copied, words that come in a Box or a Frozen, and the errors' messages.
+
+## Changing the package
+After a change to the source, or a move to another version of Stet, run slow/release.sh and commit the package.proved that it writes. That takes a few minutes. Until then test/trusted.sh fails, since nothing shows that a release would still carry its proofs.
+
+Put lemmas and spec functions in lemmas/, and not in proofs/, which Stet keeps from programs that trust the package.
