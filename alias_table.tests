@@ -2,11 +2,7 @@ import random
 import sim
 import tasks
 import ./columns { lay_out }
-
-// A table whose items are their own indexes.
-fn numbered(weights: [Int]) -> AliasTable<Int> {
-  AliasTable.new(List.filled_by(weights.size, index => (Int(index), weights[index])))
-}
+import ./tests/helpers { Numbers, RanOut, Ticket, Words, numbered, plain_below }
 
 // How often each item comes up over every pair of numbers that the table takes.
 fn tally(table: AliasTable<Int>) -> List<Int> {
@@ -125,8 +121,6 @@ test "an item that's listed twice has both weights" {
   expect [0, 1, 2].map(column => copy table.item_at(column, 0)) == ["a", "b", "a"]
 }
 
-unique type Ticket { number: Int }
-
 test "items may be impossible to copy, or borrowed" {
   tickets = AliasTable.new([(Ticket { number: 7 }, 0), (Ticket { number: 8 }, 1)])
   expect tickets.item_at(0, 0).number == 8
@@ -162,13 +156,9 @@ test "a refusal says what's wrong" {
 test "draw asks for a column and then a height, and returns the item there" {
   table = numbered([1, 3, 0, 4, 2])
   numbers = [each(0..5), each(0..10)]
-  var bounds = List<Int>()
-  item = table.draw(bound => {
-    bounds.push(bound)
-    numbers[bounds.size - 1]
-  })
-
-  expect bounds == [5, 10]
+  var source = Numbers.new(numbers)
+  item = table.draw(bound => source.below(bound))
+  expect source.bounds == [5, 10]
   expect item == table.item_at(numbers[0], numbers[1])
 }
 
@@ -180,10 +170,8 @@ test "a seed repeats its draws" (seed: Int) {
   }
 }
 
-data OutOfNumbers {}
-
 test "draw passes on a failure of the caller's source" {
-  expect numbered([1]).draw(_ => fail OutOfNumbers {}) fails OutOfNumbers {}
+  expect numbered([1]).draw(_ => fail RanOut { call: 1 }) fails RanOut { call: 1 }
 }
 
 data NoNumberBelow { bound: Int }
@@ -232,21 +220,15 @@ test "a number out of range panics, and doesn't skew the odds" {
   }) fails tasks.StopReport { reason: :panic, .. }
 }
 
-fn no_word() -> u64 { fail OutOfNumbers {} }
+fn no_word() -> u64 { fail RanOut { call: 1 } }
 
 test "draw_from_bits skips a biased word, and takes a column and then a height" {
   // Column 0 has item 0 at heights 0 to 2, and item 2 above. Bounds 3 and 7 both reject word 0.
   table = numbered([1, 2, 4])
   (height_word, expected) = each((u64(1), 0), (u64.max_value(), 2))
-  words = [0, 1, 0, height_word]
-  var used = 0
-  item = table.draw_from_bits(() => {
-    used += 1
-    words[used - 1]
-  })
-
-  expect item == expected and used == 4
-  expect table.draw_from_bits(no_word) fails OutOfNumbers {}
+  var words = Words.new([0, 1, 0, height_word])
+  expect table.draw_from_bits(() => words.next()) == expected and words.calls == 4
+  expect table.draw_from_bits(no_word) fails RanOut { call: 1 }
 }
 
 fn rare_crown() -> AliasTable<Text> { AliasTable.new([("crown", 1), ("coin", 999)]) }
@@ -254,25 +236,13 @@ fn rare_crown() -> AliasTable<Text> { AliasTable.new([("crown", 1), ("coin", 999
 test "draw_from_bits makes its height for the whole of the total" {
   loot = AliasTable<Text>.new([("crown", 1), ("coin", 1999)])
   (height_word, expected) = each((u64(1) << 54, "crown"), (u64(5) << 52, "coin"))
-  words = [1, height_word]
-  var used = 0
-  item = loot.draw_from_bits(() => {
-    used += 1
-    words[used - 1]
-  })
-
-  expect item == expected and used == 2
+  var words = Words.new([1, height_word])
+  expect loot.draw_from_bits(() => words.next()) == expected and words.calls == 2
 }
 
 test "a u64 that would fit in 32 bits is a good word" {
-  loot = rare_crown()
-  var used = 0
-  item = loot.draw_from_bits(() => {
-    used += 1
-    u64(4294967295)
-  })
-
-  expect item == "crown" and used == 2
+  var words = Words.new([4294967295, 4294967295])
+  expect rare_crown().draw_from_bits(() => words.next()) == "crown" and words.calls == 2
 }
 
 test "a boxed or frozen word draws what a plain one does" (seed: Int) {
@@ -296,35 +266,21 @@ test "32-bit values can be joined in pairs" {
 }
 
 test "draw_from_bits doesn't give up on a source that's stuck for a while" {
-  loot = rare_crown()
-  var used = 0
-  item = loot.draw_from_bits(() => {
-    used += 1
-    u64(if used <= 1000 { 0 } else { 1 })
-  })
-
-  expect item == "crown" and used == 1001
+  var words = Words.new(List.filled(1000, u64(0)) + [1])
+  expect rare_crown().draw_from_bits(() => words.next()) == "crown" and words.calls == 1001
 }
 
 test "a stuck source can set its own limit by failing" {
-  loot = rare_crown()
-  var used = 0
-  expect loot.draw_from_bits(() => {
-    used += 1
-    if used <= 128 { u64(0) } else { fail OutOfNumbers {} }
-  }) fails OutOfNumbers {}
-
-  expect used == 129
+  var words = Words.new(List.filled(128, 0))
+  expect rare_crown().draw_from_bits(() => words.next()) fails RanOut { call: 129 }
+  expect words.calls == 129
 }
 
-// Lemire's method as it's usually written. It returns none if the words run out.
-fn plain_below(bound: Int, words: [u64], edit used: Size) -> Int? {
-  word_count = i128(u64.max_value()) + 1
-  loop {
-    product = i128(try words.get(used)) * bound
-    used += 1
-    if product % word_count >= word_count % bound { return Int(product / word_count) }
-  }
+// Returns none if the words run out.
+fn plain_draw(table: AliasTable<Int>, edit words: Words) -> Int? {
+  column = plain_below(table.size(), () => words.next()) catch _ { return none }
+  height = plain_below(table.total, () => words.next()) catch _ { return none }
+  table.item_at(column, height)
 }
 
 test "draw_from_bits agrees with the plain method, through long runs of rejections" (seed: Int) {
@@ -336,25 +292,12 @@ test "draw_from_bits agrees with the plain method, through long runs of rejectio
     words.push(rng.next())
   }
 
-  var used: Size = 0, plain_used: Size = 0
+  var fast = Words.new(words), plain = Words.new(words)
   loop {
-    item: Int? = table.draw_from_bits(() => {
-      word = words.get(used) else fail OutOfNumbers {}
-      used += 1
-      word
-    }) catch _ {
-      none
-    }
-
-    column = plain_below(table.size(), words, edit plain_used)
-    height = plain_below(table.total, words, edit plain_used)
-    expect used == plain_used
-    if column is some(x) and height is some(y) {
-      expect item == table.item_at(x, y)
-    } else {
-      expect item is none
-      return
-    }
+    item: Int? = table.draw_from_bits(() => fast.next()) catch _ { none }
+    expect item == plain_draw(table, edit plain)
+    expect fast.calls == plain.calls
+    if item is none { return }
   }
 }
 

@@ -1,24 +1,21 @@
 // Saved seeds rely on the very weights that a boost gives. If one of those fails, mend the code.
 import alias_table { AliasTable, BoostError, WeightError }
 import random
+import ./helpers { Dealt, numbered, replay_deal }
 
-fn loot() -> AliasTable<Text> {
+fn usual_loot() -> AliasTable<Text> {
   AliasTable.new([("coin", 70), ("hat", 0), ("potion", 20), ("sword", 6), ("crown", 4)])
 }
 
-fn table_of(weights: [Int]) -> AliasTable<Text> {
-  AliasTable.new(List.filled_by(weights.size, at => ("item {at}", weights[at])))
-}
-
 // The item that each pair of numbers selects.
-fn grid(table: AliasTable<Text>) -> List<List<Text>> {
+fn grid<T: Copy>(table: AliasTable<T>) -> List<List<T>> {
   List.filled_by(table.size(), column => {
     List.filled_by(Size(table.total), height => copy table.item_at(column, height))
   })
 }
 
 test "a boosted table draws like one built from its weights, and the old one stays as it was" {
-  usual = loot()
+  usual = usual_loot()
   weekend = usual.boost([3, 4], 150)
   expect weekend.items == usual.items
   expect weekend.weights == [70, 0, 20, 9, 6] and weekend.total == 105
@@ -26,36 +23,30 @@ test "a boosted table draws like one built from its weights, and the old one sta
   built =
     AliasTable<Text>.new([("coin", 70), ("hat", 0), ("potion", 20), ("sword", 9), ("crown", 6)])
   expect grid(weekend) == grid(built)
-  expect usual.total == 100 and grid(usual) == grid(loot())
+  expect usual.total == 100 and grid(usual) == grid(usual_loot())
 }
 
 test "positions to boost may be unsorted, repeated or of weight zero" {
-  table = loot().boost([4, 1, 4], 250)
+  table = usual_loot().boost([4, 1, 4], 250)
   expect table.weights == [70, 0, 20, 6, 10] and table.total == 106
 }
 
 test "a boosted table can be boosted again" {
-  halved = loot().boost([0], 50)
+  halved = usual_loot().boost([0], 50)
   expect halved.weights == [35, 0, 20, 6, 4]
   expect halved.boost([0], 200).weights == [70, 0, 20, 6, 4]
 }
 
 test "an entry that's boosted to 0 percent isn't dealt" {
-  table = loot().boost([0], 0)
+  table = usual_loot().boost([0], 0)
   expect table.weights == [0, 0, 20, 6, 4]
-
-  var bounds = List<Int>()
-  positions = table.deal(3, [], bound => {
-    bounds.push(bound)
-    [20, 20, 0][bounds.size - 1]
-  })
-
-  expect positions == [3, 4, 2] and bounds == [30, 24, 20]
+  expect replay_deal(table, 3, [], [20, 20, 0])
+    == Dealt { positions: [3, 4, 2], bounds: [30, 24, 20] }
   expect table.deal(4, [], _ => 0) fails :too_few_available(3)
 }
 
 test "a boost to 100 percent, or of no positions, changes no draw or deal" {
-  usual = each(loot(), table_of([1, 3, 0, 7, 2]), table_of([200, 100, 0, 100, 300]))
+  usual = numbered(each([70, 0, 20, 6, 4], [1, 3, 0, 7, 2], [200, 100, 0, 100, 300]))
   same = each(usual.boost([0, 1, 2, 3, 4], 100), usual.boost([], each(0, 33, 300, Int.max_value())))
   expect same.weights == usual.weights and grid(same) == grid(usual)
 
@@ -67,14 +58,15 @@ test "a boost to 100 percent, or of no positions, changes no draw or deal" {
 }
 
 test "a boost is refused for the first reason that applies" {
-  expect loot().boost([5], each(-100, Int.min_value())) fails BoostError.negative_percent
-  expect loot().boost([], -1) fails BoostError.negative_percent
-  expect loot().boost([2, 7, -1], 100) fails BoostError.not_in_table(7)
-  expect loot().boost([0, 2, 3, 4], 0) fails WeightError.zero_total
-  expect loot().boost([0, 2, 3, 4, 5], each(0, Int.max_value())) fails BoostError.not_in_table(5)
+  expect usual_loot().boost([5], each(-100, Int.min_value())) fails BoostError.negative_percent
+  expect usual_loot().boost([], -1) fails BoostError.negative_percent
+  expect usual_loot().boost([2, 7, -1], 100) fails BoostError.not_in_table(7)
+  expect usual_loot().boost([0, 2, 3, 4], 0) fails WeightError.zero_total
+  expect usual_loot()
+    .boost([0, 2, 3, 4, 5], each(0, Int.max_value())) fails BoostError.not_in_table(5)
 
   outside = each(-1, 5, Int.min_value(), Int.max_value())
-  expect loot().boost([outside], 150) fails :not_in_table(position) and position == outside
+  expect usual_loot().boost([outside], 150) fails :not_in_table(position) and position == outside
 }
 
 test "a boost's refusal says what's wrong" {
@@ -84,38 +76,38 @@ test "a boost's refusal says what's wrong" {
 
 test "a boost overflows only when the new total is above 2^63 - 1" {
   most = Int.max_value()
-  expect table_of([1 << 62, 1]).boost([0], 150).weights == [3 << 61, 1]
-  expect table_of([1 << 62, 1]).boost([0], 200) fails :total_overflows
-  expect table_of([100, 0]).boost([0], most).weights == [most, 0]
-  expect table_of([100, 1]).boost([0], most) fails :total_overflows
-  expect table_of([most]).boost([0], 100).weights == [most]
-  expect table_of([most]).boost([0], most) fails :total_overflows
+  expect numbered([1 << 62, 1]).boost([0], 150).weights == [3 << 61, 1]
+  expect numbered([1 << 62, 1]).boost([0], 200) fails :total_overflows
+  expect numbered([100, 0]).boost([0], most).weights == [most, 0]
+  expect numbered([100, 1]).boost([0], most) fails :total_overflows
+  expect numbered([most]).boost([0], 100).weights == [most]
+  expect numbered([most]).boost([0], most) fails :total_overflows
 }
 
 test "weights that wouldn't be whole are all multiplied, by as little as will do" {
-  expect table_of([70, 29, 1]).boost([2], 150).weights == [140, 58, 3]
-  expect table_of([1, 1]).boost([0], 50).weights == [1, 2]
-  expect table_of([1, 1]).boost([0], 1).weights == [1, 100]
-  expect table_of([3, 3]).boost([0], 50).weights == [3, 6]
-  expect table_of([25, 20, 1]).boost([0, 1], 1).weights == [5, 4, 20]
-  expect table_of([1]).boost([0], 1).weights == [1]
+  expect numbered([70, 29, 1]).boost([2], 150).weights == [140, 58, 3]
+  expect numbered([1, 1]).boost([0], 50).weights == [1, 2]
+  expect numbered([1, 1]).boost([0], 1).weights == [1, 100]
+  expect numbered([3, 3]).boost([0], 50).weights == [3, 6]
+  expect numbered([25, 20, 1]).boost([0, 1], 1).weights == [5, 4, 20]
+  expect numbered([1]).boost([0], 1).weights == [1]
 }
 
 test "it's the multiplied total that may overflow, even below 100 percent" {
-  expect table_of([1, (1 << 62) - 1]).boost([0], 50).total == Int.max_value()
-  expect table_of([1, 1 << 62]).boost([0], 50) fails :total_overflows
-  expect table_of([1 << 62, 1]).boost([1], 50) fails :total_overflows
-  expect table_of([1 << 62, 2]).boost([1], 50).weights == [1 << 62, 1]
+  expect numbered([1, (1 << 62) - 1]).boost([0], 50).total == Int.max_value()
+  expect numbered([1, 1 << 62]).boost([0], 50) fails :total_overflows
+  expect numbered([1 << 62, 1]).boost([1], 50) fails :total_overflows
+  expect numbered([1 << 62, 2]).boost([1], 50).weights == [1 << 62, 1]
 }
 
 test "undoing a boost doesn't undo its multiplying" {
-  halved = table_of([70, 29, 1]).boost([2], 50)
+  halved = numbered([70, 29, 1]).boost([2], 50)
   expect halved.weights == [140, 58, 1]
   expect halved.boost([2], 200).weights == [140, 58, 2]
 }
 
 test "boosts of boosts stay exact until they overflow" {
-  var table = table_of([1, 1])
+  var table = numbered([1, 1])
   for _ in 0..9 { table = table.boost([0], 99) }
   expect table.weights == [99.pow(9), 100.pow(9)]
   expect table.boost([0], 99) fails :total_overflows
@@ -147,7 +139,7 @@ test "boosts of any size and scale agree with the plain boost" (seed: Int) {
   most = max((Int.max_value() / size / factor) >> rng.below(63), 1)
   var weights = List.filled_by(size, _ => factor * [0, 1, most, rng.below(most)][rng.below(4)])
   weights[rng.below(size)] = factor * most
-  table = table_of(weights)
+  table = numbered(weights)
   positions = List.filled_by(rng.below(2 * size), _ => rng.below(size))
 
   for percent in [

@@ -3,51 +3,36 @@ import alias_table { AliasTable, DealError }
 import random
 import sim
 import tasks
+import ./helpers { Dealt, Numbers, RanOut, Ticket, Words, numbered, plain_below, replay_deal }
 
-fn loot() -> AliasTable<Text> {
+fn small_loot() -> AliasTable<Text> {
   AliasTable.new([("coin", 5), ("hat", 0), ("potion", 3), ("sword", 1), ("crown", 1)])
 }
 
-fn table_of(weights: [Int]) -> AliasTable<Text> {
-  AliasTable.new(weights.map(weight => ("item", weight)))
-}
-
-data Dealt { positions: List<Int>, bounds: List<Int> }
-
-// Deals with these numbers, and also returns the bounds that they were asked for with. It panics if
-// it's asked for more.
-fn replay(table: AliasTable<Text>, count: Int, leave_out: [Int], numbers: [Int]) -> Dealt {
-  var bounds = List<Int>()
-  positions = table.deal(count, leave_out, bound => {
-    bounds.push(bound)
-    numbers[bounds.size - 1]
-  })
-
-  Dealt { positions, bounds }
-}
-
 test "each pick asks below the available weights, and the table stays as it was" {
-  table = loot()
-  expect replay(table, 3, [], [5, 5, 5]) == Dealt { positions: [2, 3, 4], bounds: [10, 7, 6] }
-  expect replay(table, 3, [], [4, 2, 1]) == Dealt { positions: [0, 2, 4], bounds: [10, 5, 2] }
+  table = small_loot()
+  expect replay_deal(table, 3, [], [5, 5, 5]) == Dealt { positions: [2, 3, 4], bounds: [10, 7, 6] }
+  expect replay_deal(table, 3, [], [4, 2, 1]) == Dealt { positions: [0, 2, 4], bounds: [10, 5, 2] }
 }
 
 test "positions to leave out may be unsorted, repeated or of weight zero" {
-  expect replay(loot(), 2, [3, 0, 1, 0], [3, 0]) == Dealt { positions: [4, 2], bounds: [4, 3] }
-  expect replay(loot(), 3, [3, 0, 1, 0], []) fails :too_few_available(2)
+  expect replay_deal(small_loot(), 2, [3, 0, 1, 0], [3, 0])
+    == Dealt { positions: [4, 2], bounds: [4, 3] }
+  expect replay_deal(small_loot(), 3, [3, 0, 1, 0], []) fails :too_few_available(2)
 }
 
 test "the first refusal that applies comes before the source is asked" {
-  expect replay(loot(), each(5, Int.max_value()), [], []) fails :too_few_available(4)
-  expect replay(loot(), each(-1, Int.min_value()), [5], []) fails :negative_count
-  expect replay(loot(), 9, [2, 7, -1], []) fails :not_in_table(7)
+  expect replay_deal(small_loot(), each(5, Int.max_value()), [], []) fails :too_few_available(4)
+  expect replay_deal(small_loot(), each(-1, Int.min_value()), [5], []) fails :negative_count
+  expect replay_deal(small_loot(), 9, [2, 7, -1], []) fails :not_in_table(7)
 
   outside = each(-1, 5, Int.min_value(), Int.max_value())
-  expect replay(loot(), 0, [outside], []) fails :not_in_table(position) and position == outside
+  expect replay_deal(small_loot(), 0, [outside], []) fails :not_in_table(position)
+    and position == outside
 }
 
 test "a deal of zero is empty, and asks for nothing" {
-  expect replay(loot(), 0, [0, 1, 2, 3, 4], []) == Dealt { positions: [], bounds: [] }
+  expect replay_deal(small_loot(), 0, [0, 1, 2, 3, 4], []) == Dealt { positions: [], bounds: [] }
 }
 
 test "a deal's refusal says what's wrong" {
@@ -56,31 +41,25 @@ test "a deal's refusal says what's wrong" {
   expect "{DealError.too_few_available(4)}" == "the count is more than the 4 available"
 }
 
-data RanOut { call: Int }
-
 test "a deal stops at its source's first failure, and passes it on" {
-  var calls = 0
-  expect loot().deal(3, [], _ => {
-    calls += 1
-    if calls == 1 { 9 } else { fail RanOut { call: calls } }
-  }) fails RanOut { call: 2 }
-
-  expect calls == 2
+  var numbers = Numbers.new([9])
+  expect small_loot().deal(3, [], bound => numbers.below(bound)) fails RanOut { call: 2 }
+  expect numbers.bounds.size == 2
 }
 
 test "weights of 1 can be dealt beside the largest total" {
   most = Int.max_value()
-  expect replay(table_of([most - 2, 1, 1]), 3, [], [most - 3, 1, 0])
+  expect replay_deal(numbered([most - 2, 1, 1]), 3, [], [most - 3, 1, 0])
     == Dealt { positions: [0, 2, 1], bounds: [most, 2, 1] }
 }
 
 test "each pair has exactly its chance" {
-  table = table_of([3, 2, 1])
+  table = numbered([3, 2, 1])
   whole = 360  // Every product of two bounds divides this.
   var chances = Map<List<Int>, Int>()
   for first in 0..6 {
-    for second in 0..replay(table, 2, [], [first, 0]).bounds[1] {
-      Dealt { positions, bounds } = replay(table, 2, [], [first, second])
+    for second in 0..replay_deal(table, 2, [], [first, 0]).bounds[1] {
+      Dealt { positions, bounds } = replay_deal(table, 2, [], [first, second])
       chances.get_or_insert(positions, 0) += whole / (bounds[0] * bounds[1])
     }
   }
@@ -97,15 +76,13 @@ test "each pair has exactly its chance" {
 
 test "a number out of range panics, even if it's below the table's total" {
   sim.allow_panics(1)
-  table = loot()
+  table = small_loot()
   number = each(-1, 5)
-  expect tasks.isolated(() => replay(table, 2, [], [0, number])) fails tasks.StopReport {
+  expect tasks.isolated(() => replay_deal(table, 2, [], [0, number])) fails tasks.StopReport {
     reason: :panic,
     ..,
   }
 }
-
-unique type Ticket { number: Int }
 
 test "items that can't be copied are dealt, even if they're listed twice" {
   tickets = AliasTable.new([(Ticket { number: 7 }, 1), (Ticket { number: 7 }, 1)])
@@ -113,7 +90,7 @@ test "items that can't be copied are dealt, even if they're listed twice" {
 }
 
 test "one deal's positions can be left out of the next" {
-  table = loot()
+  table = small_loot()
   first = table.deal(2, [], _ => 0)
   expect first == [0, 2] and table.deal(2, first, _ => 0) == [3, 4]
 }
@@ -121,7 +98,7 @@ test "one deal's positions can be left out of the next" {
 data SourceRefused { why: DealError }
 
 test "a source may deal from the same table, and wrap a refusal to tell it apart" {
-  table = loot()
+  table = small_loot()
   expect table.deal(2, [], _ => table.deal(1, [0], _ => 0)[0]) == [0, 2]
   expect table.deal(2, [], _ => {
     positions = table.deal(5, [], _ => 0) catch why { fail SourceRefused { why } }
@@ -158,10 +135,11 @@ test "deals of any size and scale agree with the plain deal" (seed: Int) {
   most = max((Int.max_value() / size) >> rng.below(63), 1)
   var weights = List.filled_by(size, _ => [0, 1, most, rng.below(most)][rng.below(4)])
   weights[rng.below(size)] = most
-  table = table_of(weights)
+  table = numbered(weights)
   leave_out = List.filled_by(rng.below(size + 1), _ => rng.below(size))
   available = available_positions(weights, leave_out).size
-  expect replay(table, available + 1, leave_out, []) fails :too_few_available(n) and n == available
+  expect replay_deal(table, available + 1, leave_out, []) fails :too_few_available(n)
+    and n == available
 
   count = each(available, rng.between(0, available))
   var fast = random.new(seed), plain = random.new(seed)
@@ -170,67 +148,52 @@ test "deals of any size and scale agree with the plain deal" (seed: Int) {
   expect fast.next() == plain.next()
 }
 
-fn deal_from_words(count: Int, leave_out: [Int], words: [u64], edit calls: Int) -> List<Int> {
-  loot().deal_from_bits(count, leave_out, () => {
-    calls += 1
-    words.get(calls - 1) else fail RanOut { call: calls }
-  })
-}
-
 test "deal_from_bits skips a biased word" {
-  var calls = 0
-  expect deal_from_words(2, [], [0, u64.max_value(), 1], edit calls) == [4, 0]
-  expect calls == 3
+  var words = Words.new([0, u64.max_value(), 1])
+  expect small_loot().deal_from_bits(2, [], () => words.next()) == [4, 0]
+  expect words.calls == 3
 }
 
 test "deal_from_bits reads no word if it's refused or empty, and none after a failure" {
-  var calls = 0
-  expect deal_from_words(-1, [5], [], edit calls) fails :negative_count
-  expect deal_from_words(9, [2, 7, -1], [], edit calls) fails :not_in_table(7)
-  expect deal_from_words(4, [0], [], edit calls) fails :too_few_available(3)
-  expect deal_from_words(0, [], [], edit calls) == []
-  expect calls == 0
+  table = small_loot()
+  var words = Words.new([1])
+  expect table.deal_from_bits(-1, [5], () => words.next()) fails :negative_count
+  expect table.deal_from_bits(9, [2, 7, -1], () => words.next()) fails :not_in_table(7)
+  expect table.deal_from_bits(4, [0], () => words.next()) fails :too_few_available(3)
+  expect table.deal_from_bits(0, [], () => words.next()) == []
+  expect words.calls == 0
 
-  expect deal_from_words(3, [], [1], edit calls) fails RanOut { call: 2 }
-  expect calls == 2
+  expect table.deal_from_bits(3, [], () => words.next()) fails RanOut { call: 2 }
+  expect words.calls == 2
 }
 
 test "deal_from_bits reports the refusal that deal does, even for more than the table's size" {
-  table = table_of([70, 0, 20, 6, 4])
-  (count, leave_out, due) = each<(Int, List<Int>, DealError)>(
+  table = numbered([70, 0, 20, 6, 4])
+  (count, leave_out, expected) = each<(Int, List<Int>, DealError)>(
     (6, [], :too_few_available(4)),
     (6, [0, 0], :too_few_available(3)),
     (6, [2, 7, -1], :not_in_table(7)),
     (-1, [7], :negative_count),
   )
 
-  var calls = 0
-  expect table.deal_from_bits(count, leave_out, () => {
-    calls += 1
-    u64(1)
-  }) fails refusal and refusal == due
-
-  expect calls == 0
-  expect replay(table, count, leave_out, []) fails refusal and refusal == due
+  var words = Words.new([])
+  expect table.deal_from_bits(count, leave_out, () => words.next()) fails DealError(refusal)
+    and refusal == expected
+  expect words.calls == 0
+  expect replay_deal(table, count, leave_out, []) fails refusal and refusal == expected
 }
 
 test "deal_from_bits makes the numbers that a draw would" (seed: Int) {
   // The total rejects a quarter of all words.
-  table = table_of([1 << 60, 7, 0, 1 << 61, 1, 3 << 60])
+  table = numbered([1 << 60, 7, 0, 1 << 61, 1, 3 << 60])
   var words = random.new(seed), plain = random.new(seed)
-  word_count = i128(u64.max_value()) + 1
-  expect table.deal_from_bits(4, [4], () => words.next()) == table.deal(4, [4], bound => {
-    loop {
-      product = i128(plain.next()) * bound
-      if product % word_count >= word_count % bound { return Int(product / word_count) }
-    }
-  })
-
+  expect table.deal_from_bits(4, [4], () => words.next())
+    == table.deal(4, [4], bound => plain_below(bound, () => plain.next()))
   expect words.next() == plain.next()
 }
 
 fn bytes_for_a_small_deal(size: Size) -> Int {
-  table = table_of(List.filled(size, 1))
+  table = numbered(List.filled(size, 1))
   sim.bytes_allocated(() => {
     _ = table.deal(5, [0, size / 2, size - 1], bound => bound / 3)
   })
