@@ -231,6 +231,11 @@ test "draw_from_bits skips a biased word, and takes a column and then a height" 
   expect table.draw_from_bits(no_word) fails RanOut { call: 1 }
 }
 
+test "a range of one still takes a word" {
+  var words = Words.new([0, 0])
+  expect numbered([1]).draw_from_bits(() => words.next()) == 0 and words.calls == 2
+}
+
 fn rare_crown() -> AliasTable<Text> { AliasTable.new([("crown", 1), ("coin", 999)]) }
 
 test "draw_from_bits makes its height for the whole of the total" {

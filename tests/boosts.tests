@@ -45,6 +45,20 @@ test "an entry that's boosted to 0 percent isn't dealt" {
   expect table.deal(4, [], _ => 0) fails :too_few_available(3)
 }
 
+test "an entry that's switched off stays off, and causes no multiplying" {
+  table = usual_loot().boost([0], 0)
+  expect table.boost([0, 1], each(200, 33)).weights == [0, 0, 20, 6, 4]
+}
+
+test "a boost goes by position, so it changes only one entry of an item that's listed twice" {
+  table = AliasTable<Text>.new([("a", 1), ("b", 1), ("a", 1)]).boost([2], 300)
+  expect table.weights == [1, 1, 3]
+
+  cells = grid(table).flat_map(column => column)
+  expect cells.size == 15
+  expect cells.count(item => item == "a") == 12 and cells.count(item => item == "b") == 3
+}
+
 test "a boost to 100 percent, or of no positions, changes no draw or deal" {
   usual = numbered(each([70, 0, 20, 6, 4], [1, 3, 0, 7, 2], [200, 100, 0, 100, 300]))
   same = each(usual.boost([0, 1, 2, 3, 4], 100), usual.boost([], each(0, 33, 300, Int.max_value())))
@@ -91,6 +105,19 @@ test "weights that wouldn't be whole are all multiplied, by as little as will do
   expect numbered([3, 3]).boost([0], 50).weights == [3, 6]
   expect numbered([25, 20, 1]).boost([0, 1], 1).weights == [5, 4, 20]
   expect numbered([1]).boost([0], 1).weights == [1]
+}
+
+test "a deal after a boost asks below the multiplied weights" {
+  table = numbered([70, 29, 1]).boost([2], 150)
+  expect replay_deal(table, 3, [], [198, 140, 0])
+    == Dealt { positions: [2, 1, 0], bounds: [201, 198, 140] }
+}
+
+test "a table of more than 256 entries draws by its multiplied weights" {
+  table = numbered(List.filled(256, 1) + [2]).boost([256], 25)
+  expect table.weights == List.filled(256, 2) + [1] and table.total == 513
+  expect table.index_at(256, 256) == 256 and table.index_at(256, 257) == 0
+  expect table.index_at(0, 257) == 0 and table.index_at(0, 258) == 1
 }
 
 test "it's the multiplied total that may overflow, even below 100 percent" {

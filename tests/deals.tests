@@ -21,6 +21,11 @@ test "positions to leave out may be unsorted, repeated or of weight zero" {
   expect replay_deal(small_loot(), 3, [3, 0, 1, 0], []) fails :too_few_available(2)
 }
 
+test "a deal skips what's left out on both sides of the 64th entry" {
+  expect replay_deal(numbered(List.filled(130, 1)), 3, [64, 63], [63, 126, 62])
+    == Dealt { positions: [65, 129, 62], bounds: [128, 127, 126] }
+}
+
 test "the first refusal that applies comes before the source is asked" {
   expect replay_deal(small_loot(), each(5, Int.max_value()), [], []) fails :too_few_available(4)
   expect replay_deal(small_loot(), each(-1, Int.min_value()), [5], []) fails :negative_count
@@ -152,6 +157,21 @@ test "deal_from_bits skips a biased word" {
   var words = Words.new([0, u64.max_value(), 1])
   expect small_loot().deal_from_bits(2, [], () => words.next()) == [4, 0]
   expect words.calls == 3
+}
+
+test "boxed or frozen words deal what plain ones do" {
+  var boxed = Words.new([0, u64.max_value(), 1]), frozen = Words.new([0, u64.max_value(), 1])
+  expect small_loot().deal_from_bits(2, [], () => Box.of(boxed.next())) == [4, 0]
+  expect small_loot().deal_from_bits(2, [], () => Frozen.of(frozen.next())) == [4, 0]
+  expect boxed.calls == 3 and frozen.calls == 3
+}
+
+test "a pick takes words even if only one entry is available" {
+  // A range of one accepts the word 0, and a range of three rejects it.
+  var below_one = Words.new([0]), below_three = Words.new([0, 0, 1])
+  expect numbered([0, 1]).deal_from_bits(1, [], () => below_one.next()) == [1]
+  expect numbered([0, 3]).deal_from_bits(1, [], () => below_three.next()) == [1]
+  expect below_one.calls == 1 and below_three.calls == 3
 }
 
 test "deal_from_bits reads no word if it's refused or empty, and none after a failure" {
