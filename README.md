@@ -212,7 +212,7 @@ The compiler keeps a table from changing, since other code can't write its field
 
 ## What's only tested
 - That saved seeds give the same draws as in earlier versions. tests/saved_seeds.tests has hashes of 216 tables' grids and draws, and test/bench_checksums.sh has the benchmark's checksums. Both were recorded before the package was tuned.
-- That building is linear and a draw is constant. test/instructions.sh checks that an item or a draw takes at most 5% more instructions in a table of 2^18 items than in one of 2^9, for six shapes of weights. It needs valgrind, and is skipped without it. test/large.stet checks that tables of a million items, and some of 16 million, are at most 50 times as slow for each item or draw as tables of 1,000. Only that looser check, with five shapes of weights, reaches tables that are too large to pack.
+- That building is linear and a draw is constant. test/instructions.sh checks that an item or a draw takes at most 5% more instructions in a table of 2^18 items than in one of 2^9, for six shapes of weights. It needs valgrind, and is skipped without it. test/large.stet checks that tables of a million items, and some of 16 million, are at most 50 times as slow for each item or draw as tables of 1,000. Only that looser check reaches tables that are too large to pack.
 - A deal's cost. test/instructions.sh checks that a small deal takes at most twice the instructions in a table of 2^18 items as in one of 2^9, and tests/deals.tests compares its memory in two sizes of table. test/large_deals.stet gives ten seconds to each deal of a million, and to 100,000 deals of five.
 - That a boost is linear. test/instructions.sh holds it to the same 5% as building, and test/large_boosts.stet gives ten seconds to each boost of a million entries.
 - What the three rewards and the weekend event above print. test/rewards_example.sh and test/weekend_example.sh run the examples as they're written.

@@ -3,31 +3,18 @@
 // stage's work is the difference between two runs.
 import alias_table { AliasTable }
 import random
+import ./shapes { Shape, weights_of }
 
 const item_count = 1 << 18
 const draw_count = 100_000
 const cut_count = 500
 const deal_count = 1000
 
-type Shape = equal | scattered | rising | falling | one_giant | long_chain
 type Stage = entries | build | draws | find_cuts | draws_at_cuts | deals | boosts
 
-// The totals are large, so that tables of every size are packed in the same way.
 fn entries_of(shape: Shape, size: Size) -> List<(Int, Int)> {
-  var rng = random.new(1)
-  most = Int.max_value() / size
-  List.filled_by(size, index => {
-    weight = match shape {
-      :equal => most
-      :scattered => rng.below(most)
-      :rising => most / size * index
-      :falling => most / size * (size - index)
-      :one_giant => if index == size - 1 { Int.max_value() - size } else { index % 2 }
-      :long_chain => if index == 0 { 0 } else { most }
-    }
-
-    (Int(index), weight)
-  })
+  weights = weights_of(shape, size)
+  List.filled_by(size, index => (Int(index), weights[index]))
 }
 
 // Returns the highest cell that has the same item as the column's lowest. A draw there takes the

@@ -29,7 +29,7 @@ count() {
 }
 
 status=0
-for shape in equal scattered rising falling one_giant long_chain; do
+for shape in equal scattered rising stepping_down one_giant long_chain; do
   small_before=0
   large_before=0
   for stage in entries build draws find_cuts draws_at_cuts deals boosts; do

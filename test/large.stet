@@ -4,6 +4,7 @@
 // To time another size, build this file and pass it the number of items.
 import alias_table { AliasTable }
 import random
+import /bench/shapes { Shape, weights_of }
 
 const draw_count = 2_000_000
 const small_size = 1000
@@ -14,21 +15,6 @@ const max_slowdown = 50.0
 
 // A busy machine can stall any one run, but code that's slow is slow every time.
 const timing_tries = 3
-
-type Shape = equal | scattered | rising | one_giant | long_chain
-
-fn weights_of(shape: Shape, size: Size) -> List<Int> {
-  var rng = random.new(1)
-  most = Int.max_value() / size
-  List.filled_by(size, index => match shape {
-    :equal => most
-    :scattered => rng.below(most)
-    :rising => most / size * index
-    :one_giant => if index == size - 1 { Int.max_value() - size } else { index % 2 }
-    // The first item's column can only be filled by passing cells along all the others.
-    :long_chain => if index == 0 { 0 } else { most }
-  })
-}
 
 data Times { building_item: F64, drawing: F64 }
 

@@ -1,23 +1,11 @@
 // Deals from a table of a million entries, whose first weighs far more than all the rest. Drawing
 // again after a repeat would never end here, and walking the table for each pick would take
 // minutes.
-import alias_table { AliasTable, DealError }
+import alias_table { AliasTable }
 import random
+import ./support/timed { check }
 
 const size = 1_000_000
-const time_limit = 10s
-
-data WrongDeal { name: Text }
-data TooSlow { name: Text }
-
-fn check(name: Str, is_right: fn() -> Bool fails DealError) {
-  started = Clock.monotonic()
-  if not is_right() { fail WrongDeal { name } }
-
-  took = Clock.monotonic() - started
-  Console.print("{name}: {took.ms()} ms")
-  if took >= time_limit { fail TooSlow { name } }
-}
 
 fn main() {
   positions = List.filled_by(size, position => Int(position))
