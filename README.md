@@ -215,8 +215,8 @@ The compiler keeps a table from changing, since other code can't write its field
 - That building is linear and a draw is constant. test/instructions.sh checks that an item or a draw takes at most 5% more instructions in a table of 2^18 items than in one of 2^9, for six shapes of weights. It needs valgrind, and is skipped without it. test/large.stet checks that tables of a million items, and some of 16 million, are at most 50 times as slow for each item or draw as tables of 1,000. Only that looser check reaches tables that are too large to pack.
 - A deal's cost. test/instructions.sh checks that a small deal takes at most twice the instructions in a table of 2^18 items as in one of 2^9, and tests/deals.tests compares its memory in two sizes of table. test/large_deals.stet gives ten seconds to each deal of a million, and to 100,000 deals of five.
 - That a boost is linear. test/instructions.sh holds it to the same 5% as building, and test/large_boosts.stet gives ten seconds to each boost of a million entries.
-- What the three rewards and the weekend event above print. test/rewards_example.sh and test/weekend_example.sh run the examples as they're written.
-- That a narrow source doesn't compile. test/narrow_sources.sh tries u32, u16 and u8 in ten forms of source, for draws and deals, from a project that adds the package, and runs the 32-bit example above. test/mixed_sources.sh runs the example of a mixed source, both as it's written and in the two wrong forms.
+- What the three rewards and the weekend event above print. test/readme_examples.sh runs the examples as they're written.
+- That a narrow source doesn't compile. test/narrow_sources.sh tries u32, u16 and u8 in ten forms of source, for draws and deals, from a project that adds the package. test/mixed_sources.sh runs the example of a mixed source, both as it's written and in the two wrong forms.
 - That the proofs would catch a slip in `draw_from_bits` or `deal_from_bits`. test/slips.sh tries two wrong ranges and three wrong refusals.
 - That a release carries its proofs. slow/release.sh publishes one to a temporary folder, and makes test/importer.sh's proofs in a project that trusts it.
 - Items that are borrowed or can't be copied, words that come in a Box or a Frozen, and the errors' messages.

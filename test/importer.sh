@@ -5,16 +5,9 @@
 # Given a release's tar file, this adds that instead, and trusts it. slow/release.sh does so.
 set -eu
 
-package=$PWD
-folder=$(mktemp -d)
-trap 'rm -rf "$folder"' EXIT
-stet new "$folder/user" tool empty
-cd "$folder/user"
-stet add "${1:-$package}" local/alias_table
-if [ $# -gt 0 ]; then
-  sed 's/^package .*/& trusted/' package.stet > "$folder/entries"
-  mv "$folder/entries" package.stet
-fi
+. test/support/user_project.sh
+enter_user_project "$@"
+if [ $# -gt 0 ]; then trust_package; fi
 
 # Proves the program that's on standard input.
 prove() {

@@ -3,15 +3,12 @@
 # show each such form, and its own example has to give the right odds.
 set -eu
 
-package=$PWD
-folder=$(mktemp -d)
-trap 'rm -rf "$folder"' EXIT
-stet new "$folder/user" tool empty
-cd "$folder/user"
-stet add "$package" local/alias_table
+. test/support/user_project.sh
+enter_user_project
 
-sed -n '/^### A source that mixes/,/^## /p' "$package/README.md" > "$folder/section"
-sed '1,/^```stet/d; /^```$/,$d' "$folder/section" > "$folder/example"
+heading="A source that mixes u64s with a 32-bit generator"
+readme_section "$heading" > "$folder/section"
+readme_example "$heading" > "$folder/example"
 
 # Runs the example with the source $1, and expects $2 crowns from its draws and $3 from its deals.
 right='() => saved.pop() else next64(edit rng)'

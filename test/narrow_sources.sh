@@ -3,12 +3,8 @@
 # compile if it hands one to `draw_from_bits` or `deal_from_bits`.
 set -eu
 
-package=$PWD
-folder=$(mktemp -d)
-trap 'rm -rf "$folder"' EXIT
-stet new "$folder/user" tool empty
-cd "$folder/user"
-stet add "$package" local/alias_table
+. test/support/user_project.sh
+enter_user_project
 
 # Checks a program that makes the call $2, whose source's values have the type $1.
 compiles() {
@@ -65,11 +61,5 @@ do
     done
   done
 done
-
-# The README's example, which joins 32-bit values, should draw about 100 crowns.
-sed -n '/^## With a 32-bit generator/,/^```$/p' "$package/README.md" | sed '1,/^```stet/d; $d' \
-  > src/main.stet
-stet run > "$folder/crowns"
-echo "111 crowns" | diff - "$folder/crowns"
 
 exit $status

@@ -4,14 +4,9 @@
 # file of the very source that it was written for.
 set -eu
 
-package=$PWD
-folder=$(mktemp -d)
-trap 'rm -rf "$folder"' EXIT
-stet new "$folder/user" tool empty
-cd "$folder/user"
-stet add "$package" local/alias_table
-sed 's/^package .*/& trusted/' package.stet > "$folder/entries"
-mv "$folder/entries" package.stet
+. test/support/user_project.sh
+enter_user_project
+trust_package
 
 cat > src/main.stet <<'END'
 import local/alias_table { AliasTable }
