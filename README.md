@@ -205,7 +205,7 @@ Trusting a package takes its author's word, and also gives it all of your progra
 ### Where the proofs stop
 - The odds are exact only if your source is uniform and independent, which nothing here can check.
 - The rules about sources are proved for one that gives out any list of numbers or words, and then fails (proved.stet). They don't cover what your own source does, such as panicking or never returning.
-- `stet prove` checks the proofs here for items of type Int, and some for Text too, though the code never looks inside an item. Those in proved.stet are only for Ints. For its own items, your project can prove that nothing panics, that a draw's odds are exact, that a deal has only different, available entries, and that a boost keeps a rare entry. test/importer.sh shows how, and also proves the ranges of `draw_from_bits` and why `deal_from_bits` refuses a count.
+- `stet prove` checks the proofs here for items of type Int, and some for Text too, though the code never looks inside an item. Those in proved.stet are only for Ints. For its own items, your project can prove that nothing panics, that a draw's odds are exact, that a deal has only different, available entries, and that a boost keeps a rare entry. The programs in user_proofs/ show how, and also prove the ranges of `draw_from_bits` and why `deal_from_bits` refuses a count.
 - They say nothing about time, or about running out of memory.
 
 The compiler keeps a table from changing, since other code can't write its fields and no method edits it. A number's range is checked at run time, on every call.
