@@ -5,15 +5,16 @@ set -eu
 
 folder=$(mktemp -d)
 trap 'rm -rf "$folder"' EXIT
-cp -R ./*.stet lemmas proofs "$folder"
-right=$PWD/alias_table.stet
+cp -R ./*.stet alias_table lemmas proofs "$folder"
+file=alias_table/from_bits.stet
+right=$PWD/$file
 cd "$folder"
 
-# Edits alias_table.stet by the sed script $2, which should break a claim in proved.stet's $1.
+# Edits that file by the sed script $2, which should break a claim in proved.stet's $1.
 status=0
 slip() {
-  sed "$2" "$right" > alias_table.stet
-  if cmp -s "$right" alias_table.stet || ! stet check --quiet; then
+  sed "$2" "$right" > "$file"
+  if cmp -s "$right" "$file" || ! stet check --quiet; then
     echo "This should apply and compile: $2"
     status=1
   elif stet prove "$1" > log 2>&1 || ! grep -Eq '^proved.stet:[0-9]+: (not proved|false)' log; then
