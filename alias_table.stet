@@ -107,5 +107,11 @@ pub fn AliasTable.size(self) -> Size {
   @items.size
 }
 
+// Returns the first of these positions that isn't in the table. The claims of `deal` and `boost`
+// don't use this, so that they'd catch a slip in it.
+inline fn AliasTable.first_not_in_table(self, positions: [Int]) -> Int? {
+  positions.first_where(position => not (0 <= position < @size()))
+}
+
 // A claim can't name a parameter's calls, so draws and deals ask for every number through this.
 internal inline fn ask<E>(bound: Int, below: fn(Int) -> Int fails E) -> Int fails E { below(bound) }

@@ -61,9 +61,7 @@ pub fn AliasTable.boost<T: Copy>(self, positions: [Int], percent: Int) -> AliasT
   claim terminates
 
   if percent < 0 { fail BoostError.negative_percent }
-  if positions.first_where(position => not (0 <= position < @size())) is some(position) {
-    fail BoostError.not_in_table(position)
-  }
+  if @first_not_in_table(positions) is some(position) { fail BoostError.not_in_table(position) }
 
   proof saved_boost.nothing_is_rounded(@weights, positions, percent)
   proof saved_boost.no_boost_changes_nothing(@weights, positions, percent)

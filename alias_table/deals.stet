@@ -59,9 +59,7 @@ pub fn AliasTable.deal<T, E>(
   }
 
   if count < 0 { fail DealError.negative_count }
-  if leave_out.first_where(position => not (0 <= position < @size())) is some(position) {
-    fail DealError.not_in_table(position)
-  }
+  if @first_not_in_table(leave_out) is some(position) { fail DealError.not_in_table(position) }
 
   var deck = Deck.new(@weights, @sums, leave_out)
   if deck.size < count { fail DealError.too_few_available(deck.size) }
