@@ -19,7 +19,7 @@ import ./columns { Column, cells_as_alias, is_exact }
 import ./deck { Deck }
 import ./packed { PackedColumns, pack }
 import ./running_sums { RunningSums }
-import ./saved_boost { saved_weights, shares }
+import ./saved_boost { saved_weights, shares_of }
 import ./saved_grid { is_saved_grid, saved_index_at }
 import ./saved_picks { available_weights, saved_bound, saved_deal, saved_pick }
 import ./uniform

@@ -1,14 +1,14 @@
 // Works out a boosted table's weights, without rounding.
 //
-// A weight times its percentage is a whole number of hundredths. The new weights count those in the
-// largest unit that divides them all, and 100 too. So if every new weight is whole, the unit is 100
-// hundredths, and the entries that aren't boosted keep their weights.
+// An entry's share is its weight times its percentage, as saved_boost.stet says. The new weights
+// count the shares in the largest unit that divides them all, and 100 too. So if every new weight
+// is whole, the unit is 100, and the entries that aren't boosted keep their weights.
 
 part lemmas/boost
 
 must not panic
 
-import ./saved_boost { makes_whole, saved_multiplier, saved_weights, shares }
+import ./saved_boost { makes_whole, saved_multiplier, saved_weights, shares_of }
 
 // Returns none if a new weight is too large for an Int.
 pub fn boosted_weights(weights: [Int], positions: [Int], percent: Int) -> List<Int>? {
@@ -24,11 +24,11 @@ pub fn boosted_weights(weights: [Int], positions: [Int], percent: Int) -> List<I
   claim never panics
   claim terminates
 
-  spec amounts = shares(weights, positions, percent)
+  spec shares = shares_of(weights, positions, percent)
   var is_listed = List.filled(weights.size, false), unit = 100
   for done, position in positions {
     invariant every at, listed in is_listed { listed == positions[..done].has(at) }
-    invariant is_unit(unit, amounts, positions[..done])
+    invariant is_unit(unit, shares, positions[..done])
 
     is_listed[position] = true
     fraction = Int(i128(weights[position]) * percent % 100)
@@ -41,9 +41,9 @@ pub fn boosted_weights(weights: [Int], positions: [Int], percent: Int) -> List<I
   for at, weight in weights {
     invariant boosted == saved[..at]
 
-    hundredths = i128(weight) * if is_listed[at] { percent } else { 100 }
-    prove hundredths == amounts[at]
-    boosted.push(try Int.of(hundredths / unit))
+    share = i128(weight) * if is_listed[at] { percent } else { 100 }
+    prove share == shares[at]
+    boosted.push(try Int.of(share / unit))
   }
 
   boosted

@@ -81,8 +81,8 @@ pub fn deal_from_numbers(
     bound == saved_bound(table.weights, leave_out, alias_table.numbers_given())
   }
 
-  claim if first_refusal(table.weights, count, leave_out) is some(due) {
-    fails DealError(refusal) and refusal == due and asked == 0
+  claim if first_refusal(table.weights, count, leave_out) is some(expected) {
+    fails DealError(refusal) and refusal == expected and asked == 0
   } else if next_number failed _ {
     fails RanOut { call } and call == asked
   } else {
@@ -123,8 +123,8 @@ pub fn deal_from_words(
     bound == saved_bound(table.weights, leave_out, alias_table.numbers_given())
   }
 
-  claim if first_refusal(table.weights, count, leave_out) is some(due) {
-    fails DealError(refusal) and refusal == due and asked == 0
+  claim if first_refusal(table.weights, count, leave_out) is some(expected) {
+    fails DealError(refusal) and refusal == expected and asked == 0
   } else if asked > words.size {
     fails RanOut { call } and call == asked == words.size + 1
   } else {

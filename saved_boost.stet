@@ -5,8 +5,9 @@ part lemmas/saved_boost
 
 import ./saved_grid { first_below }
 
-// What each entry counts for after a boost, in hundredths.
-pub spec fn shares(weights: [Int], positions: [Int], percent: Int) -> [Int] {
+// An entry's share is its weight times its percentage, so it's what the entry counts for after a
+// boost, in hundredths. The percentage is 100 for an entry that isn't boosted.
+pub spec fn shares_of(weights: [Int], positions: [Int], percent: Int) -> [Int] {
   claim result.size == weights.size
   claim every at, share in result {
     share == weights[at] * if positions.has(at) { percent } else { 100 }
@@ -15,19 +16,19 @@ pub spec fn shares(weights: [Int], positions: [Int], percent: Int) -> [Int] {
   range_list(0, weights.size).map(at => weights[at] * if positions.has(at) { percent } else { 100 })
 }
 
-// Multiplying by this leaves no fraction in any of the amounts.
-pub spec fn makes_whole(multiplier: Int, hundredths: [Int]) -> Bool {
-  multiplier >= 1 and every amount in hundredths { amount * multiplier % 100 == 0 }
+// Multiplying by this makes every share a whole weight, which is a multiple of 100.
+pub spec fn makes_whole(multiplier: Int, shares: [Int]) -> Bool {
+  multiplier >= 1 and every share in shares { share * multiplier % 100 == 0 }
 }
 
-// The smallest number that makes all the amounts whole. 100 always does.
-pub spec fn saved_multiplier(hundredths: [Int]) -> Int {
-  first_below(100, multiplier => makes_whole(multiplier, hundredths)) else 100
+// The smallest number that makes all the shares whole. 100 always does.
+pub spec fn saved_multiplier(shares: [Int]) -> Int {
+  first_below(100, multiplier => makes_whole(multiplier, shares)) else 100
 }
 
 // The new weights, however large they are.
 pub spec fn saved_weights(weights: [Int], positions: [Int], percent: Int) -> [Int] {
-  hundredths = shares(weights, positions, percent)
-  multiplier = saved_multiplier(hundredths)
-  hundredths.map(amount => amount * multiplier / 100)
+  shares = shares_of(weights, positions, percent)
+  multiplier = saved_multiplier(shares)
+  shares.map(share => share * multiplier / 100)
 }

@@ -44,9 +44,9 @@ pub fn AliasTable.boost<T: Copy>(self, positions: [Int], percent: Int) -> AliasT
   }
 
   // Each entry's chance is exactly its part of all the shares, so none gains or loses by rounding.
-  spec due = shares(@weights, positions, percent)
+  spec shares = shares_of(@weights, positions, percent)
   claim if succeeds {
-    every at, weight in result.weights { weight * due.sum() == due[at] * result.total }
+    every at, weight in result.weights { weight * shares.sum() == shares[at] * result.total }
   }
 
   // A boost that asks for no change makes none. A deal depends on the weights alone.

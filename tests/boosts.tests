@@ -148,15 +148,15 @@ test "borrowed items can be boosted" {
 
 // A boost by the rule's own words, which tries each multiplier in turn.
 fn plain_boost(weights: [Int], positions: [Int], percent: Int) -> List<i128> {
-  hundredths = List.filled_by(weights.size, at => {
+  shares = List.filled_by(weights.size, at => {
     i128(weights[at]) * if positions.has(at) { percent } else { 100 }
   })
 
   var multiplier = 1
-  while hundredths.any(amount => amount % 100 * multiplier % 100 != 0) { multiplier += 1 }
+  while shares.any(share => share % 100 * multiplier % 100 != 0) { multiplier += 1 }
 
   // The whole part is multiplied apart from the fraction, so that it fits in an i128.
-  hundredths.map(amount => amount / 100 * multiplier + amount % 100 * multiplier / 100)
+  shares.map(share => share / 100 * multiplier + share % 100 * multiplier / 100)
 }
 
 test "boosts of any size and scale agree with the plain boost" (seed: Int) {
