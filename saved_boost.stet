@@ -3,7 +3,7 @@
 
 part lemmas/saved_boost
 
-import ./saved_grid { first_below }
+import ./search { first_below }
 
 // An entry's share is its weight times its percentage, so it's what the entry counts for after a
 // boost, in hundredths. The percentage is 100 for an entry that isn't boosted.

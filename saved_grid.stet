@@ -8,6 +8,7 @@
 part lemmas/saved_grid
 
 import ./columns { Column, due, shortfall, surplus }
+import ./search { first_below }
 
 // The index of the item in a cell.
 pub spec fn saved_index_at(weights: [Int], total: Int, column: Int, height: Int) -> Int {
@@ -54,16 +55,4 @@ pub spec fn is_saved_column(column: Column, weights: [Int], total: Int, item: In
 
 pub spec fn is_saved_grid(grid: [Column], weights: [Int], total: Int) -> Bool {
   every item, column in grid { is_saved_column(column, weights, total, item) }
-}
-
-// The first number in `0..limit` that passes a test. Proofs follow this far faster than they do
-// `find_where` on a `range_list`.
-pub spec fn first_below(limit: Int, passes: fn(Int) -> Bool) -> Int? {
-  decreases limit
-  claim if result is some(first) { 0 <= first < limit and passes(first) }
-  claim every number in 0..(result else limit) { not passes(number) }
-
-  if limit <= 0 { return none }
-  if first_below(limit - 1, passes) is some(first) { return first }
-  if passes(limit - 1) { limit - 1 } else { none }
 }
