@@ -8,7 +8,8 @@ import ./columns { due }
 pub type HeavySet { blocks: List<Block>, pub readonly size: Size }
   claim is_counted(@blocks, @size)
 
-// Which of 64 items in a row are heavy, and how many heavy items come before them.
+// Which of 64 items in a row are heavy, and how many heavy items come before them. That's a bit
+// of a u64 for each, and packed.stet's `sweep` counts in the same 64s.
 type Block { heavy: u64, before: Size }
 
 pub simd fn HeavySet.new(weights: [Int], total: Int) -> HeavySet {

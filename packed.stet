@@ -46,6 +46,8 @@ fn Format.new(size: Size, total: Int) -> Format {
   require 1 <= size <= max_rounded_size, total >= 1
   claim result.fits(size, total)
 
+  // The scale is the largest power of two by which a whole column still fits in a u64. A column is
+  // `2 * total` half cells, which takes one more bit than `total`, so this has 63 and not 64.
   Format {
     scale: u64(1) << (63 - u64(total).bit_width()),
     alias_mask: (u32(1) << u64(size - 1).bit_width()) - 1,
@@ -71,6 +73,8 @@ fn Format.word(self, cut: Int, alias: Size) -> u32 {
 // Small tables all have this format, so that a draw can take their words apart with constants.
 const small_format = Format.new(max_small_size, max_small_total)
 
+// These numbers have to agree with `small_format`, and the proofs fail if they don't. It puts a cut
+// in a word's top 23 bits, which leaves 9 below them, and its `alias_mask` is 255.
 fn small_column(word: u32) -> Column { Column { cut: word >> 9, alias: word & 255 } }
 
 // Returns the columns that `lay_out` does. Only tests pass a `max_size`.
@@ -124,6 +128,8 @@ fn sweep(weights: [Int], total: Int, heavy: HeavySet, format: Format, keeps_cuts
   proof columns.surplus_matches_shortfall(weights, total, 0)
   proof columns.lights_add_no_surplus(weights, total, 0, donor)
   proof heavy_set.lights_are_not_counted(weights, total, 0, donor)
+
+  // Each 64 here is the size of heavy_set.stet's blocks, since `lights_in` returns one as a u64.
   for block in 0..weights.size.ceil_div(64) {
     invariant done == min(block * 64, weights.size) and spare >= 0
     invariant is_sweeping(plain, weights, total, done, donor, spare)
@@ -190,6 +196,9 @@ pub fn PackedColumns.quick_index_at(self, column: Size, height: Int) -> Size? {
 
   word = try @rounded.get(column)
   level = @format.level(u64(height) * 2 + 1)
+
+  // The word's low bits are its alias, so only those above the mask are the cut's. If the level has
+  // the same bits there, the height is too close to the cut to tell. Otherwise they decide the `<`.
   if (level ^ word) <= @format.alias_mask { return none }
   proof levels_keep_order(@format, word, @unpacked[column], height, level)
   if level < word { column } else { Size(word & @format.alias_mask) }

@@ -24,6 +24,8 @@ pub spec fn RunningSums.describes(self, weights: [Int]) -> Bool {
 
 // Returns the sums of no weights, with room for `capacity` of them.
 pub fn RunningSums.new(capacity: Size) -> RunningSums {
+  // The next claim implies this one, but a build only uses simple claims to remove guards. Without
+  // this, `record`'s `require` would be tested for every entry of a table.
   claim result.positive_count == 0
   claim result.describes([])
 

@@ -45,6 +45,10 @@ proof fn removal_adds_to_later_sums(weights: [Int], available: [Int], position: 
   }
 }
 
+// The lemmas from here on are about a position's bits, so they need limits that keep it in an Int.
+// Those rule out no table, since no list in Stet has more than 2^56 items. So a search starts at
+// level 56 at most, and `is_aligned` allows for one level above that, and for a step up to 2^57.
+
 // A step down the tree reaches the node that starts at the current position.
 proof fn step_down(position: Int, level: Int) {
   require 0 <= position <= 1 << 56, 0 <= level <= 56, is_aligned(position, level + 1)

@@ -36,6 +36,7 @@ spec fn PackedColumns.has_words_of_columns(self) -> Bool {
   }
 }
 
+// This says what `small_column` does, with the same numbers.
 spec fn is_small_word(word: u32, column: Column) -> Bool {
   column.cut == word >> 9 and column.alias == (word & 255)
 }
