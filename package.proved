@@ -1,5 +1,5 @@
 stet 20270105-b000e3838
-source sha384:d16d162eaa24b25457fa039bd11a183624079f8c79deca66c8fa652d0a9b23e04c42fa448e655bea01c920d0870751a6
+source sha384:47c20eb7d5d97d7986aac3ef6d249ec7d5cbaa5d866f5e847b65dfb215062af6af337866aa23c6bb019981ae1cd2367d
 
 version 5
 ./alias_table
@@ -8,6 +8,7 @@ version 5
   AliasTable.deal owes ./alias_table.AliasTable owes ./deck.Deck owes ./deck.Deck.new() owes ./deck.Deck.remove() owes ./heavy_set.HeavySet owes ./running_sums.RunningSums.before()
   AliasTable.draw owes ./alias_table.AliasTable owes ./heavy_set.HeavySet owes ./heavy_set.HeavySet.count_before() owes ./heavy_set.HeavySet.has() owes ./packed.Format.level() owes ./packed.HeavyCuts.exact_cut() owes ./packed.PackedColumns.quick_index_at() owes ./packed.PackedColumns.unpack()
   AliasTable.draw_from_u64s owes ./alias_table.AliasTable owes ./heavy_set.HeavySet owes ./heavy_set.HeavySet.count_before() owes ./heavy_set.HeavySet.has() owes ./packed.Format.level() owes ./packed.HeavyCuts.exact_cut() owes ./packed.PackedColumns.quick_index_at() owes ./packed.PackedColumns.unpack()
+  AliasTable.first_not_in_table
   AliasTable.index_at owes ./alias_table.AliasTable owes ./heavy_set.HeavySet owes ./heavy_set.HeavySet.count_before() owes ./heavy_set.HeavySet.has() owes ./packed.Format.level() owes ./packed.HeavyCuts.exact_cut() owes ./packed.PackedColumns.quick_index_at() owes ./packed.PackedColumns.unpack()
   AliasTable.item_at owes ./alias_table.AliasTable owes ./heavy_set.HeavySet owes ./heavy_set.HeavySet.count_before() owes ./heavy_set.HeavySet.has() owes ./packed.Format.level() owes ./packed.HeavyCuts.exact_cut() owes ./packed.PackedColumns.quick_index_at() owes ./packed.PackedColumns.unpack()
   AliasTable.new owes ./alias_table.AliasTable owes ./columns.cells_due() owes ./columns.lay_out() owes ./columns.next_heavy() owes ./heavy_set.HeavySet owes ./heavy_set.HeavySet.lights_in() owes ./heavy_set.HeavySet.next() owes ./packed.Format.level() owes ./packed.Format.word() owes ./packed.pack() owes ./packed.sweep()
@@ -37,7 +38,7 @@ version 5
   no_multiplier_is_smaller
   unit_for
   unit_gives_saved_weights
-  whole_amounts_are_multiples
+  whole_shares_are_multiples
 ./columns
   (its check supposed facts of unnamed instances)
   Column.index_at
@@ -145,14 +146,6 @@ version 5
   sweep owes ./columns.cells_due() owes ./heavy_set.HeavySet owes ./heavy_set.HeavySet.lights_in() owes ./heavy_set.HeavySet.next() owes ./packed.Format.level() owes ./packed.Format.word() owes ./packed.sweep()
   top_bits_decide
   top_up_donor
-./proved
-  (its check supposed facts of unnamed instances)
-  deal_from_numbers owes ./alias_table.AliasTable owes ./deck.Deck owes ./deck.Deck.new() owes ./deck.Deck.remove() owes ./heavy_set.HeavySet owes ./running_sums.RunningSums.before()
-  deal_from_words owes ./alias_table.AliasTable owes ./deck.Deck owes ./deck.Deck.new() owes ./deck.Deck.remove() owes ./heavy_set.HeavySet owes ./running_sums.RunningSums.before()
-  deal_reads_words_in_order owes ./alias_table.AliasTable owes ./deck.Deck owes ./deck.Deck.new() owes ./deck.Deck.remove() owes ./heavy_set.HeavySet owes ./running_sums.RunningSums.before()
-  draw_from_numbers owes ./alias_table.AliasTable owes ./heavy_set.HeavySet owes ./heavy_set.HeavySet.count_before() owes ./heavy_set.HeavySet.has() owes ./packed.Format.level() owes ./packed.HeavyCuts.exact_cut() owes ./packed.PackedColumns.quick_index_at() owes ./packed.PackedColumns.unpack()
-  draw_from_words owes ./alias_table.AliasTable owes ./heavy_set.HeavySet owes ./heavy_set.HeavySet.count_before() owes ./heavy_set.HeavySet.has() owes ./packed.Format.level() owes ./packed.HeavyCuts.exact_cut() owes ./packed.PackedColumns.quick_index_at() owes ./packed.PackedColumns.unpack()
-  next_number
 ./running_sums
   (its check supposed facts of unnamed instances)
   RunningSums.before owes ./running_sums.RunningSums.before()
@@ -169,13 +162,12 @@ version 5
   nothing_is_rounded
   saved_multiplier
   saved_weights
-  shares
+  shares_of
   sums_keep_the_ratio
 ./saved_grid
   (its check supposed facts of unnamed instances)
   donor_is_saved
   finished_grid_is_saved
-  first_below
   is_saved_column
   is_saved_grid
   is_saved_so_far
@@ -194,6 +186,18 @@ version 5
   saved_bound
   saved_deal
   saved_pick
+./search
+  (its check supposed facts of unnamed instances)
+  first_below
+./source_claims
+  (its check supposed facts of unnamed instances)
+  deal_from_numbers owes ./alias_table.AliasTable owes ./deck.Deck owes ./deck.Deck.new() owes ./deck.Deck.remove() owes ./heavy_set.HeavySet owes ./running_sums.RunningSums.before()
+  deal_from_words owes ./alias_table.AliasTable owes ./deck.Deck owes ./deck.Deck.new() owes ./deck.Deck.remove() owes ./heavy_set.HeavySet owes ./running_sums.RunningSums.before()
+  deal_reads_words_in_order owes ./alias_table.AliasTable owes ./deck.Deck owes ./deck.Deck.new() owes ./deck.Deck.remove() owes ./heavy_set.HeavySet owes ./running_sums.RunningSums.before()
+  draw_from_numbers owes ./alias_table.AliasTable owes ./heavy_set.HeavySet owes ./heavy_set.HeavySet.count_before() owes ./heavy_set.HeavySet.has() owes ./packed.Format.level() owes ./packed.HeavyCuts.exact_cut() owes ./packed.PackedColumns.quick_index_at() owes ./packed.PackedColumns.unpack()
+  draw_from_words owes ./alias_table.AliasTable owes ./heavy_set.HeavySet owes ./heavy_set.HeavySet.count_before() owes ./heavy_set.HeavySet.has() owes ./packed.Format.level() owes ./packed.HeavyCuts.exact_cut() owes ./packed.PackedColumns.quick_index_at() owes ./packed.PackedColumns.unpack()
+  next_number
+  next_word
 ./uniform
   (its check supposed facts of unnamed instances)
   below

@@ -32,7 +32,7 @@ pub inline fn AliasTable.draw_from_bits<T, E>(self, next_word: fn() -> any Word6
 
 // These claims can't go on `draw_from_bits`, since `stet add` doesn't follow a claim about calls
 // through a trait's member. That function is inline so that its callers' proofs still get them, and
-// proved.stet's `draw_from_words` holds it to them, whatever its body is.
+// source_claims.stet's `draw_from_words` holds it to them, whatever its body is.
 fn AliasTable.draw_from_u64s<T, E>(self, next_word: fn() -> u64 fails E) -> read T fails E {
   // These say the same as `draw`'s claims, of the numbers that `uniform.below` makes.
   claim before uniform.below(bound) {
