@@ -3,7 +3,8 @@
 part lemmas/uniform
 
 // Returns a uniform number in `0..bound`, if the words are uniform and independent. Under half of
-// all words are rejected, so it takes fewer than two on average, though there's no limit.
+// all words are rejected, so it takes fewer than two on average, though there's no limit. A
+// panic at some limit would break the promise that users' own proofs rely on.
 pub fn below<E>(bound: Int, next_word: fn() -> u64 fails E) -> Int fails E {
   require bound >= 1
   claim if succeeds { 0 <= result < bound }
