@@ -12,6 +12,19 @@ import ./uniform
 // `call` tells one failure from another. The first call of a source is number 1.
 pub data RanOut { call: Size }
 
+// The source of words. `asked` counts its calls.
+inline fn next_word(words: [u64], edit asked: Size) -> u64 fails RanOut {
+  asked += 1
+  words.get(asked - 1) else fail RanOut { call: asked }
+}
+
+// A deal's source of numbers. It also fails if the next number isn't in range.
+fn next_number(bound: Int, numbers: [Int], edit asked: Size) -> Int fails RanOut {
+  asked += 1
+  if numbers.get(asked - 1) is some(number) and 0 <= number < bound { return number }
+  fail RanOut { call: asked }
+}
+
 // `bounds` gets the bound of each number that's asked for.
 pub fn draw_from_numbers(table: AliasTable<Int>, numbers: [Int], edit bounds: List<Int>) -> Int
     fails RanOut {
@@ -34,7 +47,6 @@ pub fn draw_from_numbers(table: AliasTable<Int>, numbers: [Int], edit bounds: Li
   })
 }
 
-// `asked` counts the calls of the source.
 pub fn draw_from_words(table: AliasTable<Int>, words: [u64], edit asked: Size) -> Int fails RanOut {
   require asked == 0
 
@@ -58,11 +70,6 @@ pub fn draw_from_words(table: AliasTable<Int>, words: [u64], edit asked: Size) -
   claim never panics
 
   table.draw_from_bits(() => next_word(words, edit asked))
-}
-
-inline fn next_word(words: [u64], edit asked: Size) -> u64 fails RanOut {
-  asked += 1
-  words.get(asked - 1) else fail RanOut { call: asked }
 }
 
 pub fn deal_from_numbers(
@@ -99,13 +106,6 @@ pub fn deal_from_numbers(
   claim terminates
 
   table.deal(count, leave_out, bound => next_number(bound, numbers, edit asked))
-}
-
-// This fails if there's no next number, or if that one isn't in range.
-fn next_number(bound: Int, numbers: [Int], edit asked: Size) -> Int fails RanOut {
-  asked += 1
-  if numbers.get(asked - 1) is some(number) and 0 <= number < bound { return number }
-  fail RanOut { call: asked }
 }
 
 pub fn deal_from_words(
@@ -146,8 +146,8 @@ pub fn deal_from_words(
   })
 }
 
-// This makes the same call as `deal_from_words`. With all their claims on one function, `stet
-// publish` can't prove them for any importer.
+// This makes the same call as `deal_from_words`, and has to stay apart from it. With all their
+// claims on one function, `stet publish` can't prove the order of the words.
 pub fn deal_reads_words_in_order(
   table: AliasTable<Int>,
   count: Int,
@@ -159,20 +159,13 @@ pub fn deal_reads_words_in_order(
 
   // The words that `uniform.below` reads are just the source's, in order.
   claim uniform.read_word.calls.size == asked
-  claim before uniform.read_word { last_word_is_from(words) }
-  claim if succeeds { last_word_is_from(words) }
+  claim every at, call in uniform.read_word.calls { call.result == words.get(at) }
 
   table.deal_from_bits(count, leave_out, () => {
     invariant asked <= words.size
 
     next_word(words, edit asked)
   })
-}
-
-spec fn last_word_is_from(words: [u64]) -> Bool {
-  uniform.read_word.calls.size == 0
-    or (last uniform.read_word returned word
-      and words.get(uniform.read_word.calls.size - 1) == word)
 }
 
 // Both deals are held to this, so they refuse the same calls for the same reason.
