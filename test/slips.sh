@@ -43,4 +43,7 @@ wrong_refusal 'if count > @size() { fail DealError.too_few_available(@size()) }'
 wrong_refusal 'if count < 0 and leave_out.size > 0 { fail DealError.not_in_table(leave_out[0]) }'
 wrong_refusal 'if count >= 0 and leave_out.has(-1) { fail DealError.not_in_table(-1) }'
 
+# This flips each word's bits on its way to a deal.
+slip deal_reads_words_in_order '/^  @deal(count/s/next_word().word()/~&/'
+
 exit $status
