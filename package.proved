@@ -1,5 +1,5 @@
 stet 20270105-b000e3838
-source sha384:47c20eb7d5d97d7986aac3ef6d249ec7d5cbaa5d866f5e847b65dfb215062af6af337866aa23c6bb019981ae1cd2367d
+source sha384:4cba1516fecae941254e9a51e1554a6f803cc68d5f3c572eb6a9c3c541519b9447575ff1d4d2ee3057c19bc6e6dca8dc
 
 version 5
 ./alias_table
