@@ -1,7 +1,17 @@
 # alias_table
-A frozen table for repeated weighted choices, such as a game's loot drops or a load test's mix of requests. It holds items of any type, is built in linear time, and draws in constant time. It uses only integers, so the probabilities are exactly proportional to the weights. It can also deal several entries with no repeats, and give you a new table with some entries boosted.
+This is a Stet package for making weighted random choices, such as a game's loot drops or a load test's mix of requests. You give it items of any type, each with a whole-number weight. It builds a table in linear time, which never changes afterward, and each draw from that table takes constant time. It uses only integers, so the probabilities are exactly proportional to the weights. It can also deal several entries with no repeats, and give you a new table with some entries boosted.
 
-Add it to a Stet project with `stet add PATH_TO_THIS_FOLDER local/alias_table`, and then:
+The odds and the refusals are proved, and the speed is only tested. "What's proved" and "What's only tested" give the details and the limits.
+
+## Your first draw
+In an empty folder, make a project and add the package. Replace `PATH_TO_THIS_FOLDER` with the path of the folder that holds this README.md.
+
+```sh
+stet new . tool empty
+stet add PATH_TO_THIS_FOLDER local/alias_table
+```
+
+Replace what's in src/main.stet with this:
 
 ```stet
 import local/alias_table { AliasTable }
@@ -12,8 +22,11 @@ fn main() {
 }
 ```
 
-The package has no randomness of its own. For draws that a seed repeats, pass `bound => rng.below(bound)`, as demo/main.stet does.
+Then run `stet run`. It prints one word, which is `coin` 70 times in 100, `potion` 29 times and `crown` once.
 
+The package has no randomness of its own. A draw asks your function for random numbers, each below a bound, and here those come from `Random.below`. For draws that a seed repeats, pass `bound => rng.below(bound)`, as demo/main.stet does.
+
+## The calls
 | Call | What it does |
 |-|-|
 | `AliasTable.new(entries)` | Builds a table from `(item, weight)` pairs. It fails with a `WeightError`: `:negative_weight(index)`, `:zero_total`, or `:total_overflows` if the total is above 2^63 - 1. |
@@ -47,6 +60,8 @@ fn main() {
   }
 }
 ```
+
+It prints `potion`, `coin` and `crown`, each on its own line.
 
 An entry is *available* if its weight is above zero, it isn't left out, and this deal hasn't picked it yet. Each pick asks for one number below the sum of the available weights, even if only one entry is available. It takes the first available entry at which their running sum exceeds that number. That's fixed for good, so saved seeds can rely on it, but a deal of one needn't match a draw from the same seed.
 
@@ -91,7 +106,7 @@ A boost fails with the first of these that applies:
 3. `WeightError.zero_total` or `WeightError.total_overflows`, as `new` does for the new weights.
 
 ## With a 32-bit generator
-A program that gives `draw_from_bits` or `deal_from_bits` a source of u32s, u16s or u8s doesn't compile, and stet says that the type doesn't meet the trait `Word64`. Join two 32-bit values into each word:
+A program that gives `draw_from_bits` or `deal_from_bits` a source of u32s, u16s or u8s doesn't compile. For u32s, stet reports an `unmet-trait` error, which says `` `u32` doesn't meet the trait `local/alias_table.…` ``. The trait whose name it leaves out is `Word64`. It goes on to suggest a type of your own, but that wouldn't supply the missing bits. Join two 32-bit values into each word instead:
 
 ```stet
 import local/alias_table { AliasTable }
@@ -128,21 +143,9 @@ A source has to say that its values are u64s. Write `() => u64(0)` and not `() =
 
 Once `saved` is empty, the top half of every word is zero. With crown 1 and coin 999, every draw and every deal of one then gives the crown.
 
-Make every path give 64 random bits, by joining two 32-bit values on the path that uses the generator:
+Make every path give 64 random bits, by joining two 32-bit values on the path that uses the generator. To try that, replace `main` in the example above with this one:
 
 ```stet
-import local/alias_table { AliasTable }
-import random { Rng }
-
-// This stands in for your own generator.
-fn next32(edit rng: Rng) -> u32 { u32.wrap(rng.next()) }
-
-fn next64(edit rng: Rng) -> u64 {
-  high = next32(edit rng)
-  low = next32(edit rng)
-  (u64(high) << 32) | u64(low)
-}
-
 fn main() {
   loot = AliasTable<Text>.new([("crown", 1), ("coin", 999)])
   var saved = List<u64>()  // The words to replay, with the next one last.
@@ -204,24 +207,47 @@ Trusting a package takes its author's word, and also gives it all of your progra
 
 ### Where the proofs stop
 - The odds are exact only if your source is uniform and independent, which nothing here can check.
-- The rules about sources are proved for one that gives out any list of numbers or words, and then fails (proved.stet). They don't cover what your own source does, such as panicking or never returning.
-- `stet prove` checks the proofs here for items of type Int, and some for Text too, though the code never looks inside an item. Those in proved.stet are only for Ints. For its own items, your project can prove that nothing panics, that a draw's odds are exact, that a deal has only different, available entries, and that a boost keeps a rare entry. The programs in user_proofs/ show how, and also prove the ranges of `draw_from_bits` and why `deal_from_bits` refuses a count.
+- The rules about sources are proved for one that gives out any list of numbers or words, and then fails (source_claims.stet). They don't cover what your own source does, such as panicking or never returning.
+- `stet prove` checks the proofs here for items of type Int, and some for Text too, though the code never looks inside an item. Those in source_claims.stet are only for Ints. For its own items, your project can prove that nothing panics, that a draw's odds are exact, that a deal has only different, available entries, and that a boost keeps a rare entry. The programs in user_proofs/ show how, and also prove the ranges of `draw_from_bits` and why `deal_from_bits` refuses a count.
 - They say nothing about time, or about running out of memory.
 
 The compiler keeps a table from changing, since other code can't write its fields and no method edits it. A number's range is checked at run time, on every call.
 
 ## What's only tested
-- That saved seeds give the same draws as in earlier versions. tests/saved_seeds.tests has hashes of 216 tables' grids and draws, and test/bench_checksums.sh has the benchmark's checksums. Both were recorded before the package was tuned.
-- That building is linear and a draw is constant. test/instructions.sh checks that an item or a draw takes at most 5% more instructions in a table of 2^18 items than in one of 2^9, for six shapes of weights. It needs valgrind, and is skipped without it. test/large.stet checks that tables of a million items, and some of 16 million, are at most 50 times as slow for each item or draw as tables of 1,000. Only that looser check reaches tables that are too large to pack.
-- A deal's cost. test/instructions.sh checks that a small deal takes at most twice the instructions in a table of 2^18 items as in one of 2^9, and tests/deals.tests compares its memory in two sizes of table. test/large_deals.stet gives ten seconds to each deal of a million, and to 100,000 deals of five.
-- That a boost is linear. test/instructions.sh holds it to the same 5% as building, and test/large_boosts.stet gives ten seconds to each boost of a million entries.
-- What the three rewards and the weekend event above print. test/readme_examples.sh runs the examples as they're written.
-- That a narrow source doesn't compile. test/narrow_sources.sh tries u32, u16 and u8 in ten forms of source, for draws and deals, from a project that adds the package. test/mixed_sources.sh runs the example of a mixed source, both as it's written and in the two wrong forms.
-- That the proofs would catch a slip in `draw_from_bits` or `deal_from_bits`. test/slips.sh tries two wrong ranges and three wrong refusals.
-- That a release carries its proofs. slow/release.sh publishes one to a temporary folder, and makes test/importer.sh's proofs in a project that trusts it.
-- Items that are borrowed or can't be copied, words that come in a Box or a Frozen, and the errors' messages.
+**Saved seeds**
+- Saved seeds give the same draws as in earlier versions. The tests compare 216 tables' grids and draws, and the benchmark's checksums, with answers that were recorded before the package was tuned.
+
+**Time and memory**
+- Building and boosting take linear time, and a draw takes constant time. For six shapes of weights, each item or draw takes at most 5% more instructions in a table of 2^18 items than in one of 2^9.
+- A deal's cost grows only with the logarithm of the table's size. Between those two sizes, a small deal's instructions at most double. Another test compares its memory in two sizes of table.
+- Those counts of instructions need valgrind, and are skipped without it.
+- Tables of a million items, and some of 16 million, are at most 50 times as slow for each item or draw as tables of 1,000. Only this looser check reaches tables that are too large to pack.
+- In a table of a million entries, a deal of them all takes under ten seconds. So does a boost, and so do 100,000 deals of five.
+
+**Using the package**
+- The steps and examples on this page run as they're written, and print what it says. The two wrong forms of a mixed source are run too.
+- A narrow source doesn't compile. The tests try u32, u16 and u8 in ten forms of source, for draws and deals, in a project that adds the package.
+- Items may be borrowed or impossible to copy, and words may come in a Box or a Frozen.
+- Each error's message says what's wrong.
+
+**The proofs themselves**
+- The proofs would catch a slip in `draw_from_bits` or `deal_from_bits`. The tests try two wrong ranges, three wrong refusals and a changed word.
+- A release carries its proofs. A script publishes one to a temporary folder, and makes a user's proofs in a project that trusts it.
 
 ## Changing the package
+Run `stet prove --thorough` for the proofs, and `stet test --thorough --scripts` for the tests. NOTES.md has the rules that every change must keep.
+
+| Where | What's there |
+|-|-|
+| alias_table.stet | It has the table and `new`. The other calls are in alias_table/, with a file for each feature. |
+| The files that "How it works" names | They do the calls' work. The saved_ files state the rules that saved seeds rely on, and stay apart from the code that they check. |
+| source_claims.stet | It claims what a source sees. Stet finds it through proved.stet, whose name is fixed. |
+| lemmas/ | Each file has the lemmas of the module with the same name. |
+| proofs/ and package.proved | Stet writes these. The first saves long searches, and the second records that a release carries its proofs. |
+| tests/ and the .tests files | They test the answers. tests/saved_seeds.tests has the recorded ones, and shares nothing with the others. |
+| test/ and bench/ | These scripts check the speed, and try the package as a user would. |
+| user_proofs/ | These are a user's programs, which test/importer.sh proves. |
+
 After a change to the source, or a move to another version of Stet, run slow/release.sh and commit the package.proved that it writes. That takes a few minutes. Until then test/trusted.sh fails, since nothing shows that a release would still carry its proofs.
 
 Put lemmas and spec functions in lemmas/, and not in proofs/, which Stet keeps from programs that trust the package.

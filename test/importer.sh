@@ -13,7 +13,7 @@ if [ $# -gt 0 ]; then trust_package; fi
 # README.md's first example can be shown never to panic, too.
 {
   printf 'must not panic\n\n'
-  readme_example "alias_table"
+  readme_example "Your first draw"
 } > "$folder/first_example.stet"
 
 failed=

@@ -8,7 +8,10 @@ enter_user_project
 
 heading="A source that mixes u64s with a 32-bit generator"
 readme_section "$heading" > "$folder/section"
-readme_example "$heading" > "$folder/example"
+
+# Its example replaces the `main` of the one before it.
+readme_example "With a 32-bit generator" | sed '/^fn main/,$d' > "$folder/example"
+readme_example "$heading" >> "$folder/example"
 
 # Runs the example with the source $1, and expects $2 crowns from its draws and $3 from its deals.
 right='() => saved.pop() else next64(edit rng)'

@@ -62,4 +62,13 @@ do
   done
 done
 
+# README.md quotes the error, so that a user can recognize it.
+message="\`u32\` doesn't meet the trait \`local/alias_table.…\`"
+compiles u32 'draw_from_bits(one)' || true
+if ! grep -qF "$message" "$folder/log" || ! grep -qF "$message" "$package/README.md"; then
+  echo "stet and README.md should both say: $message"
+  cat "$folder/log"
+  status=1
+fi
+
 exit $status

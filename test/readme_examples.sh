@@ -4,7 +4,12 @@
 set -eu
 
 . test/support/user_project.sh
-enter_user_project
+
+# README.md's own steps make the project, from an empty folder.
+mkdir "$folder/user"
+cd "$folder/user"
+readme_example "Your first draw" sh > "$folder/steps"
+sed 's/PATH_TO_THIS_FOLDER/"$1"/' "$folder/steps" | sh -es "$package"
 
 # Runs the example under the heading $1, which should print what's on standard input.
 status=0
@@ -17,7 +22,7 @@ expect_printed() {
 }
 
 # The first example has no seed, so it may print any one of its items.
-readme_example "alias_table" > src/main.stet
+readme_example "Your first draw" > src/main.stet
 drawn=$(stet run)
 case $drawn in
   coin | potion | crown) ;;
