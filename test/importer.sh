@@ -19,10 +19,10 @@ if [ $# -gt 0 ]; then trust_package; fi
 failed=
 for program in "$folder/first_example.stet" "$package"/user_proofs/*.stet; do
   name=$(basename "$program")
-  if [ "$name" = package.stet ]; then continue; fi
-
   echo "Proving $name"
-  cp "$program" src/main.stet
+
+  # The programs are inside the package, so they import it by a shorter name than a user does.
+  sed 's|^import alias_table|import local/alias_table|' "$program" > src/main.stet
   stet prove || failed="$failed $name"
 done
 

@@ -2,7 +2,7 @@
 
 must not panic
 
-import local/alias_table { AliasTable, BoostError, WeightError }
+import alias_table { AliasTable, BoostError, WeightError }
 import random
 
 pub data Drop { name: Text, value: F64 }

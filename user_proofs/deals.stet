@@ -1,15 +1,21 @@
 // A user can rely on what a deal gives, from numbers or from words.
 
-import local/alias_table { AliasTable, DealError }
+import alias_table { AliasTable, DealError }
 import random
 
 pub data Drop { name: Text, value: F64 }
 
-pub fn offer(loot: AliasTable<Drop>, owned: [Int], uses_words: Bool, edit rng: random.Rng)
-    -> List<Int> fails DealError {
+pub fn offer(
+  loot: AliasTable<Drop>,
+  owned: [Int],
+  uses_words: Bool,
+  edit rng: random.Rng,
+) -> List<Int> fails DealError {
   claim if succeeds {
     result.size == 3
-      and result[0] != result[1] and result[0] != result[2] and result[1] != result[2]
+      and result[0] != result[1]
+      and result[0] != result[2]
+      and result[1] != result[2]
       and every at in result { loot.weights[at] > 0 and not owned.has(at) }
   }
 

@@ -1,12 +1,15 @@
 // A user can rely on what draw_from_bits returns, and on how that fails.
 
-import local/alias_table { AliasTable }
+import alias_table { AliasTable }
 import random
 
 pub data RanOut { call: Size }
 
 pub fn draw_prize(loot: AliasTable<Int>, blank: Int, edit rng: random.Rng) -> Int {
-  require every at in 0..loot.size() { if loot.items[at] == blank { loot.weights[at] == 0 } }
+  require every at in 0..loot.size() {
+    if loot.items[at] == blank { loot.weights[at] == 0 }
+  }
+
   claim result != blank
 
   loot.draw_from_bits(() => rng.next())

@@ -1,6 +1,6 @@
 // A user's own proof can rely on the exact odds.
 
-import local/alias_table { AliasTable, draws_are_exact }
+import alias_table { AliasTable, draws_are_exact }
 
 pub data Drop { name: Text, value: F64 }
 

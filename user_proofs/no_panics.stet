@@ -2,7 +2,7 @@
 
 must not panic
 
-import local/alias_table { AliasTable }
+import alias_table { AliasTable }
 import random
 
 data Drop { name: Text, value: F64 }

@@ -1,6 +1,6 @@
 // A user can rely on draw_from_bits's two ranges, and on why deal_from_bits refuses.
 
-import local/alias_table { AliasTable, DealError }
+import alias_table { AliasTable, DealError }
 import random
 
 pub data RanOut {}
