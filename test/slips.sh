@@ -11,13 +11,15 @@ right=$PWD/$file
 cd "$folder"
 
 # Edits that file by the sed script $2, which should break a claim in source_claims.stet's $1.
+# A claim that's only "not proved yet" doesn't count, since a true one can be that too.
 status=0
 slip() {
   sed "$2" "$right" > "$file"
   if cmp -s "$right" "$file" || ! stet check --quiet; then
     echo "This should apply and compile: $2"
     status=1
-  elif stet prove "$1" > log 2>&1 || ! grep -Eq '^source_claims.stet:[0-9]+: (not proved|false)' log; then
+  elif stet prove "$1" > log 2>&1 \
+    || ! grep -Eq '^source_claims.stet:[0-9]+: (not proved:|false)' log; then
     echo "This should fail the proofs: $2"
     cat log
     status=1
