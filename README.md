@@ -208,7 +208,7 @@ Trusting a package takes its author's word, and also gives it all of your progra
 ### Where the proofs stop
 - The odds are exact only if your source is uniform and independent, which nothing here can check.
 - The rules about sources are proved for one that gives out any list of numbers or words, and then fails (source_claims.stet). They don't cover what your own source does, such as panicking or never returning.
-- `stet prove` checks the proofs here for items of type Int, and some for Text too, though the code never looks inside an item. Those in source_claims.stet are only for Ints. For its own items, your project can prove that nothing panics, that a draw's odds are exact, that a deal has only different, available entries, and that a boost keeps a rare entry. The programs in user_proofs/ show how, and also prove the ranges of `draw_from_bits` and why `deal_from_bits` refuses a count.
+- `stet prove` checks the proofs here for items of type Int, and some for Text and a few other types too, though the code never looks inside an item. Those in source_claims.stet are only for Ints. For its own items, your project can prove that nothing panics, that a draw's odds are exact, that a deal has only different, available entries, and that a boost keeps a rare entry. The programs in user_proofs/ show how, and also prove the ranges of `draw_from_bits` and why `deal_from_bits` refuses a count.
 - They say nothing about time, or about running out of memory.
 
 The compiler keeps a table from changing, since other code can't write its fields and no method edits it. A number's range is checked at run time, on every call.
@@ -246,7 +246,7 @@ Run `stet prove --thorough` for the proofs, and `stet test --thorough --scripts`
 | proofs/ and package.proved | Stet writes these. The first saves long searches, and the second records that a release carries its proofs. |
 | tests/ and the .tests files | They test the answers. tests/saved_seeds.tests has the recorded ones, and shares nothing with the others. |
 | test/ and bench/ | These scripts check the speed, and try the package as a user would. |
-| user_proofs/ | These are a user's programs, which test/importer.sh proves. |
+| user_proofs/ | These are a user's programs, which test/importer.sh proves again from outside the package. |
 
 After a change to the source, or a move to another version of Stet, run slow/release.sh and commit the package.proved that it writes. That takes a few minutes. Until then test/trusted.sh fails, since nothing shows that a release would still carry its proofs.
 

@@ -1,5 +1,5 @@
 stet 20270105-b000e3838
-source sha384:4cba1516fecae941254e9a51e1554a6f803cc68d5f3c572eb6a9c3c541519b9447575ff1d4d2ee3057c19bc6e6dca8dc
+source sha384:36e584ebe9e0131366f23fbdc07205668a610c37573a70f84400f08d2490f984bf4a6ec4c7084d063c79f40a45456a4f
 
 version 5
 ./alias_table

@@ -147,7 +147,8 @@ pub fn deal_from_words(
 }
 
 // This makes the same call as `deal_from_words`, and has to stay apart from it. With all their
-// claims on one function, `stet publish` can't prove the order of the words.
+// claims on one function, `stet publish` can't prove the order of the words. Even here that takes
+// `stet prove --thorough`, unless proofs/found/ has the proof.
 pub fn deal_reads_words_in_order(
   table: AliasTable<Int>,
   count: Int,
